@@ -1,0 +1,2 @@
+# The yard module needs only the standard library.
+# files: legacy/yard.py

@@ -1,0 +1,35 @@
+"""The Python side of old_yard.stet, which translates values for legacy/yard.py."""
+from __future__ import annotations
+
+from datetime import date
+from decimal import Decimal
+
+import yard
+from stet import Species, Weather
+
+
+class OldYard:
+    def __init__(self, today: date):
+        self.yard = yard.Yard(today)
+
+    @staticmethod
+    def open(today: date) -> OldYard:
+        return OldYard(today)
+
+    def build(self, species: Species, liters: int, moisture: Decimal) -> None:
+        self.yard.build(species.name, liters, float(moisture))
+
+    def cover(self, stack: int) -> None:
+        self.yard.cover(stack)
+
+    def advance(self, weather: Weather) -> None:
+        self.yard.advance(
+            yard.Weather(
+                float(weather.temperature_c),
+                float(weather.humidity_percent),
+                float(weather.rain_mm),
+            )
+        )
+
+    def forecast(self, stack: int) -> list[int]:
+        return self.yard.forecast(stack)

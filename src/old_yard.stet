@@ -1,0 +1,32 @@
+// The older Python module, legacy/yard.py. The glue in old_yard.py answers this port.
+import glue
+import time
+import ./wood { Liters, Moisture, Species }
+
+pub type Celsius = Decimal(1) where -60 <= it <= 60
+pub type Humidity = Decimal(1) where 0 <= it <= 100
+pub type Millimeters = Decimal(1) where it >= 0
+
+// One day's averages, and its total rain.
+pub data Weather { temperature_c: Celsius, humidity_percent: Humidity, rain_mm: Millimeters }
+
+// Moisture in tenths of a percent. A flat list of these crosses from Python quickly.
+pub type Reading = u16 where it <= 1000
+
+pub foreign type OldYard
+
+pub port Legacy {
+  OldYard.open(today: time.Date) -> OldYard fails glue.LibraryError
+
+  // Stacks are numbered from 0, in the order that they're built.
+  OldYard.build(edit self, species: Species, liters: Liters, moisture: Moisture)
+    fails glue.LibraryError
+
+  OldYard.cover(edit self, stack: Size) fails glue.LibraryError
+
+  // Puts every stack through today's weather, and moves on to tomorrow.
+  OldYard.advance(edit self, weather: Weather) fails glue.LibraryError
+
+  // A stack's moisture today, and on each day of the year ahead if the weather is normal.
+  OldYard.forecast(edit self, stack: Size) -> List<Reading> fails glue.LibraryError
+}
