@@ -35,6 +35,9 @@ RAIN_THAT_HALVES_DRYING = 6.0
 SOAKING_PER_MM = 0.0005
 SOAKED_MOISTURE = 45.0
 
+# The yard's rule of thumb for how much stacked wood goes into a loose load.
+STACKED_PER_TEN_LOOSE = 7
+
 ONE_DAY = timedelta(days=1)
 
 
@@ -65,12 +68,22 @@ class Stack:
         self.covered = False
 
 
+class Reservation:
+    def __init__(self, stack, liters, limit, promised):
+        self.stack = stack
+        self.liters = liters
+        self.limit = limit
+        self.promised = promised
+        self.delivered = None
+
+
 class Yard:
     """The yard on the morning of `today`. Stacks are numbered from 0 as they're built."""
 
     def __init__(self, today):
         self.today = today
         self.stacks = []
+        self.reservations = {}
         self._normal_steps = {}
 
     def build(self, species, liters, moisture):
@@ -96,6 +109,35 @@ class Yard:
             moisture = moisture * kept + added
             readings.append(reading(moisture))
         return readings
+
+    def reserve(self, order, species, liters, loose, limit, wanted):
+        """Books a whole order on the oldest stack that has room and will be dry enough.
+
+        The limit is a reading. Returns the Reservation, or None if no stack will do. Neither the
+        stack nor the promised date is ever looked at again.
+        """
+        if loose:
+            liters = (liters * STACKED_PER_TEN_LOOSE + 9) // 10
+        for number, stack in enumerate(self.stacks):
+            if stack.species != species or stack.unreserved < liters:
+                continue
+            for ahead, moisture in enumerate(self.forecast(number)):
+                day = self.today + ONE_DAY * ahead
+                if moisture <= limit and day >= wanted:
+                    stack.unreserved -= liters
+                    self.reservations[order] = Reservation(number, liters, limit, day)
+                    return self.reservations[order]
+        return None
+
+    def deliver(self):
+        """Sends out each order that is due, unless its stack is still wet. Returns those sent."""
+        sent = []
+        for order, reservation in self.reservations.items():
+            due = reservation.delivered is None and reservation.promised <= self.today
+            if due and reading(self.stacks[reservation.stack].moisture) <= reservation.limit:
+                reservation.delivered = self.today
+                sent.append(order)
+        return sent
 
     def _steps_ahead(self, species, covered):
         if (species, covered) not in self._normal_steps:

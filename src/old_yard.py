@@ -5,7 +5,7 @@ from datetime import date
 from decimal import Decimal
 
 import yard
-from stet import Species, Weather
+from stet import Measure, Request, Reservation, Species, Weather
 
 
 class OldYard:
@@ -33,3 +33,19 @@ class OldYard:
 
     def forecast(self, stack: int) -> list[int]:
         return self.yard.forecast(stack)
+
+    def reserve(self, order: int, request: Request) -> Reservation | None:
+        booked = self.yard.reserve(
+            order,
+            request.species.name,
+            request.volume.liters,
+            request.volume.measure == Measure.loose,
+            int(request.limit * 10),
+            request.wanted,
+        )
+        if booked is None:
+            return None
+        return Reservation(booked.stack, booked.liters, booked.promised)
+
+    def deliver(self) -> list[int]:
+        return self.yard.deliver()

@@ -1,7 +1,7 @@
 // The older Python module, legacy/yard.py. The glue in old_yard.py answers this port.
 import glue
 import time
-import ./wood { Liters, Moisture, Species }
+import ./wood { Liters, Moisture, Request, Species }
 
 pub type Celsius = Decimal(1) where -60 <= it <= 60
 pub type Humidity = Decimal(1) where 0 <= it <= 100
@@ -12,6 +12,8 @@ pub data Weather { temperature_c: Celsius, humidity_percent: Humidity, rain_mm: 
 
 // Moisture in tenths of a percent. A flat list of these crosses from Python quickly.
 pub type Reading = u16 where it <= 1000
+
+pub data Reservation { stack: Size, liters: Liters, promised: time.Date }
 
 pub foreign type OldYard
 
@@ -29,4 +31,10 @@ pub port Legacy {
 
   // A stack's moisture today, and on each day of the year ahead if the weather is normal.
   OldYard.forecast(edit self, stack: Size) -> List<Reading> fails glue.LibraryError
+
+  // Books a whole order on one stack, for good. This is none if no stack will do.
+  OldYard.reserve(edit self, order: Size, request: Request) -> Reservation? fails glue.LibraryError
+
+  // Sends out the orders that are due and dry, and returns their numbers.
+  OldYard.deliver(edit self) -> List<Size> fails glue.LibraryError
 }

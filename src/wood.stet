@@ -1,4 +1,5 @@
 // What the yard sells, and how it's measured.
+import time
 
 pub type Species = birch | alder
 
@@ -11,6 +12,9 @@ pub type Liters = Size
 pub type Measure = stacked | loose
 
 pub data Volume { liters: Liters, measure: Measure }
+
+// What a customer asks for. The wood isn't delivered before the wanted date.
+pub data Request { species: Species, volume: Volume, limit: Moisture, wanted: time.Date }
 
 // The stacked liters that it takes to fill an order for this volume.
 pub fn Volume.stacked_liters(self) -> Liters {
