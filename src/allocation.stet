@@ -1,0 +1,249 @@
+// Finds an order's wood for a given day, moving other orders between stacks to make room.
+//
+// This is a maximum flow, found by shortest augmenting paths. So if there's any way to serve the
+// order and leave the others their days, it's found.
+import ./outlook { Outlook, Promise }
+import ./stack { OrderId, Stack, StackId }
+import ./wood { Liters }
+
+pub type Promises = Map<OrderId, Promise>
+
+// All the wood that's set aside for an order.
+pub spec fn held(stacks: [Stack], order: OrderId) -> Int {
+  stacks.sum(stack => stack.held_for(order))
+}
+
+// Whether all of an order's wood is of its species, and dry enough on its day.
+pub spec fn is_backed(stacks: [Stack], outlook: Outlook, order: OrderId, promise: Promise) -> Bool {
+  every at in 0..stacks.size {
+    if stacks[at].held_for(order) > 0 { outlook.suits(at, promise) }
+  }
+}
+
+// Whether the stacks were built and have sold the same.
+pub spec fn same_wood(before: [Stack], after: [Stack]) -> Bool {
+  after.size == before.size and every at in 0..after.size {
+    after[at].built == before[at].built and after[at].sold == before[at].sold
+  }
+}
+
+// Whether every other order has as much wood as before, and is still backed if it was.
+pub spec fn harms_no_other(
+  before: [Stack],
+  after: [Stack],
+  promises: Promises,
+  outlook: Outlook,
+  order: OrderId,
+) -> Bool {
+  (every other: OrderId {
+    if other != order { held(after, other) == held(before, other) }
+  })
+    and every other, promise in promises {
+      if other != order and is_backed(before, outlook, other, promise) {
+        is_backed(after, outlook, other, promise)
+      }
+    }
+}
+
+// Returns the stacks with all of the order's wood set aside for the promised day, or none if that
+// can't be done. The order keeps whatever it holds that suits that day.
+pub fn allocate(
+  take stacks: List<Stack>,
+  promises: Promises,
+  outlook: Outlook,
+  order: OrderId,
+  promise: Promise,
+) -> List<Stack>? {
+  proved require held(stacks, order) <= promise.liters
+  claim if result is some(after) {
+    held(after, order) == promise.liters
+      and is_backed(after, outlook, order, promise)
+      and harms_no_other(old stacks, after, promises, outlook, order)
+      and same_wood(old stacks, after)
+  }
+
+  give_back_unsuitable(edit stacks, outlook, order, promise)
+  var missing: Liters = promise.liters - stacks.sum(stack => stack.held_for(order))
+  while missing > 0 {
+    invariant held(stacks, order) + missing == promise.liters
+    invariant is_backed(stacks, outlook, order, promise)
+    invariant harms_no_other(old stacks, stacks, promises, outlook, order)
+    invariant same_wood(old stacks, stacks)
+
+    chain = try find_chain(stacks, promises, outlook, order, promise, missing)
+    for move in chain.moves {
+      invariant held(stacks, order) + missing == promise.liters
+      invariant is_backed(stacks, outlook, order, promise)
+      invariant harms_no_other(old stacks, stacks, promises, outlook, order)
+      invariant same_wood(old stacks, stacks)
+
+      apply(edit stacks, move, chain.liters)
+    }
+
+    missing -= hold(edit stacks, chain.stack, order, min(chain.liters, missing))
+  }
+
+  stacks
+}
+
+fn give_back_unsuitable(
+  edit stacks: List<Stack>,
+  outlook: Outlook,
+  order: OrderId,
+  promise: Promise,
+) {
+  claim is_backed(stacks, outlook, order, promise)
+  claim held(stacks, order) <= held(old stacks, order)
+  claim only_changes_order(old stacks, stacks, order)
+
+  for at in 0..stacks.size {
+    invariant every done in 0..at {
+      if stacks[done].held_for(order) > 0 { outlook.suits(done, promise) }
+    }
+
+    invariant held(stacks, order) <= held(old stacks, order)
+    invariant only_changes_order(old stacks, stacks, order)
+
+    if not outlook.suits(at, promise) {
+      give_back(edit stacks, at, order, stacks[at].held_for(order))
+    }
+  }
+}
+
+// An order swaps wood in one stack for as much in another.
+data Move { order: OrderId, from: StackId, to: StackId }
+
+// Making the moves in turn frees this many liters in `stack`.
+data Chain { moves: List<Move>, stack: StackId, liters: Liters }
+
+// Whether a move takes some other order to a stack that suits it.
+spec fn is_fair(move: Move, promises: Promises, outlook: Outlook, order: OrderId) -> Bool {
+  move.order != order
+    and promises.get(move.order) is some(promise)
+    and outlook.suits(move.to, promise)
+}
+
+// Finds some wood for the order by moving as few others as it can. Of the stacks that need no move,
+// it prefers one that has all that's missing, and then the oldest.
+fn find_chain(
+  stacks: [Stack],
+  promises: Promises,
+  outlook: Outlook,
+  order: OrderId,
+  promise: Promise,
+  missing: Liters,
+) -> Chain? {
+  claim if result is some(chain) {
+    outlook.suits(chain.stack, promise)
+      and every move in chain.moves { is_fair(move, promises, outlook, order) }
+  }
+
+  var queue = List<Chain>(), unreached = List<StackId>()
+  for at, stack in stacks {
+    invariant every chain in queue {
+      outlook.suits(chain.stack, promise) and chain.moves.is_empty()
+    }
+
+    if not outlook.suits(at, promise) {
+      unreached.push(at)
+      continue
+    }
+
+    chain = Chain { moves: [], stack: at, liters: missing }
+    if stack.free >= missing { return chain }
+    queue.push(chain)
+  }
+
+  var next = 0
+  while next < queue.size {
+    invariant every chain in queue {
+      outlook.suits(chain.stack, promise)
+        and every move in chain.moves { is_fair(move, promises, outlook, order) }
+    }
+
+    chain = copy queue[next]
+    next += 1
+    from = chain.moves.first()?.to else chain.stack
+    if stacks[from].free > 0 {
+      return Chain { ..chain, liters: min(chain.liters, stacks[from].free) }
+    }
+
+    for other, liters in stacks[from].holds {
+      invariant every queued in queue {
+        outlook.suits(queued.stack, promise)
+          and every move in queued.moves { is_fair(move, promises, outlook, order) }
+      }
+
+      if other == order { continue }
+      theirs = promises.get(other) else panic("all wood is held for a promise")
+      var still_unreached = List<StackId>()
+      for to in unreached {
+        invariant every queued in queue {
+          outlook.suits(queued.stack, promise)
+            and every move in queued.moves { is_fair(move, promises, outlook, order) }
+        }
+
+        if outlook.suits(to, theirs) {
+          var moves = copy chain.moves
+          moves.insert(0, Move { order: other, from, to })
+          queue.push(Chain { moves, stack: chain.stack, liters: min(chain.liters, liters) })
+        } else {
+          still_unreached.push(to)
+        }
+      }
+
+      unreached = still_unreached
+    }
+  }
+
+  none
+}
+
+fn apply(edit stacks: List<Stack>, move: Move, liters: Liters) {
+  claim every order: OrderId { held(stacks, order) == held(old stacks, order) }
+  claim only_changes_order(old stacks, stacks, move.order)
+  claim every at in 0..stacks.size {
+    if at != move.to {
+      stacks[at].held_for(move.order) <= (old stacks)[at].held_for(move.order)
+    }
+  }
+
+  wanted = min(liters, stacks[move.from].held_for(move.order))
+  moved = hold(edit stacks, move.to, move.order, wanted)
+  give_back(edit stacks, move.from, move.order, moved)
+}
+
+spec fn only_changes_order(before: [Stack], after: [Stack], order: OrderId) -> Bool {
+  same_wood(before, after)
+    and (every other: OrderId {
+      if other != order { held(after, other) == held(before, other) }
+    })
+    and every at in 0..after.size {
+      every other: OrderId {
+        if other != order { after[at].held_for(other) == before[at].held_for(other) }
+      }
+    }
+}
+
+fn hold(edit stacks: List<Stack>, at: StackId, order: OrderId, wanted: Liters) -> Liters {
+  claim result <= wanted and held(stacks, order) == held(old stacks, order) + result
+  claim only_changes_order(old stacks, stacks, order)
+  claim every each in 0..stacks.size {
+    stacks[each].held_for(order)
+      == (old stacks)[each].held_for(order) + if each == at { result } else { 0 }
+  }
+
+  stacks[at].hold(order, wanted)
+}
+
+fn give_back(edit stacks: List<Stack>, at: StackId, order: OrderId, liters: Liters) {
+  proved require at < stacks.size and liters <= stacks[at].held_for(order)
+  claim held(stacks, order) == held(old stacks, order) - liters
+  claim only_changes_order(old stacks, stacks, order)
+  claim every each in 0..stacks.size {
+    stacks[each].held_for(order)
+      == (old stacks)[each].held_for(order) - if each == at { liters } else { 0 }
+  }
+
+  stacks[at].give_back(order, liters)
+}

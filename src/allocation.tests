@@ -1,0 +1,83 @@
+import ./outlook { Drying }
+
+// A yard in which each order has its own set of stacks that suit it. Order n is promised for day n.
+type Puzzle { stacks: List<Stack>, outlook: Outlook, promises: Promises = Map() }
+
+fn Puzzle.new(sizes: [Liters]) -> Puzzle {
+  Puzzle {
+    stacks: sizes.map(size => Stack.new(size)),
+    outlook: Outlook { today: 0, stacks: sizes.map(_ => Drying { species: :birch, readings: [] }) },
+  }
+}
+
+fn Puzzle.order(edit self, liters: Liters, suitable: [Int]) -> Bool {
+  order = @outlook.end()
+  for at, edit drying in @outlook.stacks {
+    drying.readings.push(if suitable.has(at) { 200 } else { 201 })
+  }
+
+  promise = Promise { species: :birch, limit: 20, liters, day: order }
+  @stacks = allocate(@stacks, @promises, @outlook, order, promise) else return false
+  @promises[order] = promise
+  true
+}
+
+fn Puzzle.shares(self, order: OrderId) -> List<Liters> {
+  @stacks.map(stack => stack.held_for(order))
+}
+
+test "an order is split only when no one stack has room" {
+  var puzzle = Puzzle.new([3, 10, 10])
+  expect puzzle.order(5, [0, 1, 2]) and puzzle.shares(0) == [0, 5, 0]
+  expect puzzle.order(12, [0, 1, 2]) and puzzle.shares(1) == [3, 0, 9]
+  expect not puzzle.order(7, [0, 1, 2])
+}
+
+test "others are moved along a chain, and only as far as is needed" {
+  var puzzle = Puzzle.new([10, 10, 10])
+  expect puzzle.order(10, [0, 1]) and puzzle.order(10, [1, 2])
+  expect puzzle.order(4, [0])
+  expect [puzzle.shares(0), puzzle.shares(1), puzzle.shares(2)] == [[6, 4, 0], [0, 6, 4], [4, 0, 0]]
+}
+
+test "nobody is moved while free wood will do" {
+  var puzzle = Puzzle.new([10, 10, 10])
+  expect puzzle.order(10, [0, 1]) and puzzle.order(10, [0, 2])
+  expect puzzle.shares(0) == [10, 0, 0]
+}
+
+type Few = Int where 1 <= it <= 6
+data Want { liters: Few, suitable: [Bool; 4] }
+
+// Hall's theorem: everyone can be served unless some set of stacks is too small for the orders that
+// can use no other.
+fn can_serve(sizes: [Few; 4], wants: [Want]) -> Bool {
+  for set in 0..16 {
+    var room = 0
+    for at in 0..4 {
+      if (set >> at) % 2 == 1 { room += 2 * sizes[at] }
+    }
+
+    for want in wants {
+      if [0, 1, 2, 3].all(at => (set >> at) % 2 == 1 or not want.suitable[at]) {
+        room -= want.liters
+      }
+    }
+
+    if room < 0 { return false }
+  }
+
+  true
+}
+
+test "an order is served whenever there's any way to serve everyone" (
+  sizes: [Few; 4],
+  wants: [Want; 12],
+) {
+  var puzzle = Puzzle.new(sizes.map(size => 2 * size)), served = List<Want>()
+  for want in wants {
+    is_served = puzzle.order(want.liters, [0, 1, 2, 3].filter(at => want.suitable[at]))
+    expect is_served == can_serve(sizes, served + [want])
+    if is_served { served.push(want) }
+  }
+}
