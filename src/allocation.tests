@@ -16,7 +16,7 @@ fn Puzzle.order(edit self, liters: Liters, suitable: [Int]) -> Bool {
     drying.readings.push(if suitable.has(at) { 200 } else { 201 })
   }
 
-  promise = Promise { species: :birch, limit: 20, liters, day: order }
+  promise = Promise { species: :birch, limit: 20, liters, first_day: order, day: order }
   @stacks = allocate(@stacks, @promises, @outlook, order, promise) else return false
   @promises[order] = promise
   true

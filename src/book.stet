@@ -1,0 +1,150 @@
+// The new order book, which takes over from the Python module's reservations.
+import ./allocation { Promises, allocate, harms_no_other, held, is_backed, same_wood }
+import ./outlook { Day, Outlook, Promise }
+import ./stack { OrderId, Stack, StackId }
+import ./wood { Liters, Request }
+
+// An order's share of one stack.
+pub data Lot { stack: StackId, liters: Liters }
+
+pub type Book {
+  pub readonly outlook: Outlook,
+  pub readonly stacks: List<Stack> = [],
+
+  // The orders that are yet to go out, oldest first.
+  pub readonly promises: Promises = Map(),
+}
+  // An accepted order always has all of its wood set aside, and nobody else has any.
+  claim every order, promise in @promises { held(@stacks, order) == promise.liters }
+  claim every order: OrderId {
+    if not @promises.has(order) { held(@stacks, order) == 0 }
+  }
+
+  // Every promised day can be kept if the forecast is right.
+  claim every order, promise in @promises {
+    if promise.day is not none { is_backed(@stacks, @outlook, order, promise) }
+  }
+
+pub fn Book.new(take outlook: Outlook) -> Book { Book { outlook } }
+
+// Stacks are numbered from 0 as they're added. One isn't used until the outlook covers it.
+pub fn Book.add_stack(edit self, liters: Liters) {
+  claim @stacks.size == old @stacks.size + 1 and @stacks[old @stacks.size].built == liters
+
+  @stacks.push(Stack.new(liters))
+}
+
+// Promises a new order the earliest day that it can have, or refuses it and returns none.
+pub fn Book.place(edit self, order: OrderId, request: Request) -> Day? {
+  require not @promises.has(order)
+
+  // A new order never pushes back a date already promised to someone else.
+  claim every other, promise in old @promises { @promises.get(other) == promise }
+  claim identical(@outlook, old @outlook) and same_wood(old @stacks, @stacks)
+
+  claim if result is none { identical(self, old self) }
+  claim if result is some(day) {
+    day >= @outlook.today
+      and day >= request.wanted.day_number()
+      and @promises.get(order) is some(promise)
+      and promise.day == day
+      and promise.first_day == day
+      and promise.species == request.species
+      and promise.limit == request.limit
+      and promise.liters == request.volume.stacked_liters()
+  }
+
+  asked = Promise {
+    species: request.species,
+    limit: request.limit,
+    liters: request.volume.stacked_liters(),
+    first_day: request.wanted.day_number(),
+    day: none,
+  }
+
+  day = try schedule(edit @stacks, @promises, @outlook, order, asked)
+  @promises[order] = Promise { ..asked, first_day: day, day }
+  day
+}
+
+// Sets an order's wood aside for the earliest day that can be had, from its first day on.
+fn schedule(
+  edit stacks: List<Stack>,
+  promises: Promises,
+  outlook: Outlook,
+  order: OrderId,
+  promise: Promise,
+) -> Day? {
+  proved require held(stacks, order) <= promise.liters
+  claim if result is none { identical(stacks, old stacks) }
+  claim if result is some(day) {
+    day >= outlook.today
+      and day >= promise.first_day
+      and held(stacks, order) == promise.liters
+      and is_backed(stacks, outlook, order, Promise { ..promise, day })
+  }
+
+  claim harms_no_other(old stacks, stacks, promises, outlook, order)
+  claim same_wood(old stacks, stacks)
+
+  for day in max(outlook.today, promise.first_day)..outlook.end() {
+    invariant identical(stacks, old stacks)
+
+    // A day that doesn't work out may have moved others first, so each is tried on a copy.
+    trial = Promise { ..promise, day }
+    stacks = allocate(copy stacks, promises, outlook, order, trial) else continue
+    return day
+  }
+
+  none
+}
+
+// The wood that's set aside for an order, oldest stack first.
+pub fn Book.lots(self, order: OrderId) -> List<Lot> {
+  claim result.sum(lot => lot.liters) == held(@stacks, order)
+  claim every lot in result {
+    lot.stack < @stacks.size and 0 < lot.liters == @stacks[lot.stack].held_for(order)
+  }
+
+  var lots = List<Lot>()
+  for at, stack in @stacks {
+    invariant lots.sum(lot => lot.liters) == held(@stacks[..at], order)
+
+    liters = stack.held_for(order)
+    if liters > 0 { lots.push(Lot { stack: at, liters }) }
+  }
+
+  lots
+}
+
+// Sends an order out if it's promised for today, and returns the wood that left.
+pub fn Book.release(edit self, order: OrderId) -> List<Lot>? {
+  claim (result is not none)
+    == ((old @promises).get(order) is some(promise) and promise.day == @outlook.today)
+  claim if result is none { identical(self, old self) }
+
+  // Wood is released only when its modeled moisture meets the order's limit.
+  claim if result is some(lots) and (old @promises).get(order) is some(promise) {
+    every lot in lots {
+      @outlook.stacks[lot.stack].readings[0] <= promise.limit.units
+        and @outlook.stacks[lot.stack].species == promise.species
+    }
+  }
+
+  // The customer gets the whole order, once, and it's taken off the stacks that it came from.
+  claim if result is some(lots) and (old @promises).get(order) is some(promise) {
+    lots.sum(lot => lot.liters) == promise.liters
+      and not @promises.has(order)
+      and every lot in lots {
+        @stacks[lot.stack].sold == (old @stacks)[lot.stack].sold + lot.liters
+      }
+  }
+
+  promise = try @promises.get(order)
+  if promise.day != @outlook.today { return none }
+
+  lots = @lots(order)
+  for edit stack in @stacks { stack.sell(order) }
+  @promises.retain((other, _) => other != order)
+  lots
+}
