@@ -62,6 +62,12 @@ pub fn allocate(
       and same_wood(old stacks, after)
   }
 
+  // An order whose own wood will do needs nothing more.
+  claim if held(old stacks, order) == promise.liters
+      and is_backed(old stacks, outlook, order, promise) {
+    result is not none
+  }
+
   give_back_unsuitable(edit stacks, outlook, order, promise)
   var missing: Liters = promise.liters - stacks.sum(stack => stack.held_for(order))
   while missing > 0 {
@@ -94,6 +100,10 @@ fn give_back_unsuitable(
 ) {
   claim is_backed(stacks, outlook, order, promise)
   claim held(stacks, order) <= held(old stacks, order)
+  claim if is_backed(old stacks, outlook, order, promise) {
+    held(stacks, order) == held(old stacks, order)
+  }
+
   claim only_changes_order(old stacks, stacks, order)
 
   for at in 0..stacks.size {
@@ -102,6 +112,10 @@ fn give_back_unsuitable(
     }
 
     invariant held(stacks, order) <= held(old stacks, order)
+    invariant if is_backed(old stacks, outlook, order, promise) {
+      is_backed(stacks, outlook, order, promise) and held(stacks, order) == held(old stacks, order)
+    }
+
     invariant only_changes_order(old stacks, stacks, order)
 
     if not outlook.suits(at, promise) {

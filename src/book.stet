@@ -15,15 +15,19 @@ pub type Book {
   pub readonly promises: Promises = Map(),
 }
   // An accepted order always has all of its wood set aside, and nobody else has any.
-  claim every order, promise in @promises { held(@stacks, order) == promise.liters }
-  claim every order: OrderId {
-    if not @promises.has(order) { held(@stacks, order) == 0 }
-  }
+  claim is_whole(@stacks, @promises)
 
   // Every promised day can be kept if the forecast is right.
   claim every order, promise in @promises {
     if promise.day is not none { is_backed(@stacks, @outlook, order, promise) }
   }
+
+spec fn is_whole(stacks: [Stack], promises: Promises) -> Bool {
+  (every order, promise in promises { held(stacks, order) == promise.liters })
+    and every order: OrderId {
+      if not promises.has(order) { held(stacks, order) == 0 }
+    }
+}
 
 pub fn Book.new(take outlook: Outlook) -> Book { Book { outlook } }
 
@@ -67,6 +71,84 @@ pub fn Book.place(edit self, order: OrderId, request: Request) -> Day? {
   day
 }
 
+// Takes in a new day's outlook. Each order gets the earliest day that it can have, from the one
+// that it was first promised. If there's none, it keeps its wood and waits.
+pub fn Book.review(edit self, take outlook: Outlook) {
+  claim identical(@outlook, old outlook) and same_wood(old @stacks, @stacks)
+  claim keeps_terms(old @promises, @promises)
+
+  // A promise that its own wood can still keep is never broken to help another.
+  claim keeps_days(old @stacks, old @promises, @stacks, @promises, @outlook)
+
+  // An order that moves may free wood for an older one, so go round until none does. After the
+  // first round every promise is backed, so days only get earlier, and this ends.
+  while reschedule_all(edit @stacks, edit @promises, outlook) {
+    invariant is_whole(@stacks, @promises) and same_wood(old @stacks, @stacks)
+    invariant keeps_terms(old @promises, @promises)
+    invariant keeps_days(old @stacks, old @promises, @stacks, @promises, outlook)
+  }
+
+  @outlook = outlook
+}
+
+// Whether the same orders are open, and nothing but their days has changed.
+spec fn keeps_terms(before: Promises, after: Promises) -> Bool {
+  (every order, _ in after { before.has(order) }) and every order, was in before {
+    after.get(order) is some(now) and now == Promise { ..was, day: now.day }
+  }
+}
+
+// Whether each promise that was backed is still backed, for the same day or an earlier one.
+spec fn keeps_days(
+  stacks_before: [Stack],
+  before: Promises,
+  stacks_after: [Stack],
+  after: Promises,
+  outlook: Outlook,
+) -> Bool {
+  every order, was in before {
+    if was.liters > 0
+        and was.day is some(promised)
+        and is_backed(stacks_before, outlook, order, was) {
+      after.get(order) is some(now)
+        and now.day is some(day)
+        and day <= promised
+        and is_backed(stacks_after, outlook, order, now)
+    }
+  }
+}
+
+// Reschedules each order, oldest first, and returns whether any day changed.
+fn reschedule_all(edit stacks: List<Stack>, edit promises: Promises, outlook: Outlook) -> Bool {
+  proved require is_whole(stacks, promises)
+  claim is_whole(stacks, promises) and same_wood(old stacks, stacks)
+  claim keeps_terms(old promises, promises)
+  claim keeps_days(old stacks, old promises, stacks, promises, outlook)
+  claim every order, promise in promises {
+    if promise.day is not none { is_backed(stacks, outlook, order, promise) }
+  }
+
+  orders = promises.keys()
+  var has_changed = false
+  for at, order in orders {
+    invariant is_whole(stacks, promises) and same_wood(old stacks, stacks)
+    invariant keeps_terms(old promises, promises)
+    invariant keeps_days(old stacks, old promises, stacks, promises, outlook)
+    invariant every done in orders[..at] {
+      if promises.get(done) is some(promise) and promise.day is not none {
+        is_backed(stacks, outlook, done, promise)
+      }
+    }
+
+    promise = promises[order]
+    day = schedule(edit stacks, promises, outlook, order, promise)
+    if day != promise.day { has_changed = true }
+    promises[order] = Promise { ..promise, day }
+  }
+
+  has_changed
+}
+
 // Sets an order's wood aside for the earliest day that can be had, from its first day on.
 fn schedule(
   edit stacks: List<Stack>,
@@ -87,8 +169,13 @@ fn schedule(
   claim harms_no_other(old stacks, stacks, promises, outlook, order)
   claim same_wood(old stacks, stacks)
 
+  spec is_safe =
+    0 < promise.liters == held(old stacks, order) and is_backed(old stacks, outlook, order, promise)
+  claim if is_safe and promise.day is some(promised) { result is some(day) and day <= promised }
+
   for day in max(outlook.today, promise.first_day)..outlook.end() {
     invariant identical(stacks, old stacks)
+    invariant if is_safe and promise.day is some(promised) { day <= promised }
 
     // A day that doesn't work out may have moved others first, so each is tried on a copy.
     trial = Promise { ..promise, day }

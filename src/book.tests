@@ -73,3 +73,107 @@ test "an order is released once, and only on its day" {
   expect book.release(0) is none
   expect book.place(2, birch(1)) is none
 }
+
+fn Book.day_of(self, order: OrderId) -> Day? { @promises[order].day }
+
+test "when its stack dries slowly, an order moves to another and keeps its day" {
+  var book = book_of([[300, 250, 200], [300, 250, 200]])
+  expect book.place(0, birch(1000)) == 2
+  book.review(birch_outlook(1, [[280, 240, 200], [250, 200, 190]]))
+  expect book.day_of(0) == 2 and book.lots(0) == [Lot { stack: 1, liters: 1000 }]
+}
+
+test "a late order comes forward again, but not before its first day" {
+  var book = book_of([[300, 280, 250, 230, 200]])
+  expect book.place(0, birch(1000)) == 4
+  book.review(birch_outlook(1, [[300, 280, 250, 230, 200]]))
+  expect book.day_of(0) == 5
+  book.review(birch_outlook(2, [[200, 190, 180, 170]]))
+  expect book.day_of(0) == 4
+}
+
+test "wood that's wet on the day isn't released, and stays set aside" {
+  var book = book_of([[300, 200]])
+  expect book.place(0, birch(1000)) == 1
+  book.review(birch_outlook(1, [[201, 201]]))
+  expect book.day_of(0) is none and book.release(0) is none
+  expect book.place(1, birch(1, limit: 30)) is none
+  book.review(birch_outlook(2, [[200]]))
+  expect book.release(0) == [Lot { stack: 0, liters: 1000 }]
+}
+
+test "the oldest order gets the spare dry wood" {
+  var book = book_of([[300, 200], [300, 200], [300, 200]])
+  expect book.place(0, birch(1000)) == 1 and book.place(1, birch(1000)) == 1
+  book.review(birch_outlook(1, [[210, 200], [210, 200], [200, 200]]))
+  expect book.day_of(0) == 1 and book.day_of(1) == 2
+}
+
+test "an older order keeps its day on wood that a later one gives up" {
+  var book = book_of([[300, 200], [300, 180]])
+  book.add_stack(1000)
+  expect book.place(0, birch(1000)) == 1 and book.place(1, birch(1000, limit: 18)) == 1
+  book.review(birch_outlook(1, [[210, 210], [190, 190], [210, 180]]))
+  expect book.day_of(0) == 1 and book.day_of(1) == 2
+}
+
+// With only a few values, orders often compete for the same wood.
+type Tenths = u16 where 199 <= it <= 202
+type Loads = Int where 1 <= it <= 4
+type Ahead = Int where 0 <= it <= 3
+data Wish { loads: Loads, limit: Tenths, wanted: Ahead }
+data Morning { readings: [[Tenths; 4]; 3], wishes: [Wish; 2] }
+
+// Whether these promises can all be kept, by Hall's theorem. One with no day keeps what it holds.
+fn can_keep(book: Book, promises: Promises) -> Bool {
+  for set in 0..8 {
+    inside = [0, 1, 2].filter(at => (set >> at) % 2 == 1)
+    var room = inside.sum(at => book.stacks[at].built - book.stacks[at].sold)
+    for order, promise in promises {
+      if promise.day is some(day) {
+        needs_set = [0, 1, 2].all(at => {
+          inside.has(at)
+            or book.outlook.stacks[at].readings[day - book.outlook.today] > promise.limit.units
+        })
+
+        if needs_set { room -= promise.liters }
+      } else {
+        room -= inside.sum(at => book.stacks[at].held_for(order))
+      }
+    }
+
+    if room < 0 { return false }
+  }
+
+  true
+}
+
+fn earliest_day(book: Book, order: OrderId, promise: Promise) -> Day? {
+  var promises = copy book.promises
+  for day in max(book.outlook.today, promise.first_day)..book.outlook.today + 4 {
+    promises[order] = Promise { ..promise, day }
+    if can_keep(book, promises) { return day }
+  }
+
+  none
+}
+
+test "whatever the weather, no order could have an earlier day" (mornings: [Morning; 5]) {
+  var book = book_of([[], [], []])
+  for today, morning in mornings {
+    book.review(birch_outlook(today, morning.readings.map(days => days.map(day => Reading(day)))))
+    for order, promise in book.promises { expect promise.day == earliest_day(book, order, promise) }
+
+    for at, wish in morning.wishes {
+      order = 2 * today + at
+      liters = 300 * wish.loads
+      limit = Moisture.units(wish.limit)
+      first_day = today + wish.wanted
+      expected =
+        earliest_day(book, order, Promise { species: :birch, limit, liters, first_day, day: none })
+      expect book.place(order, birch(liters, limit, first_day)) == expected
+    }
+
+    for order in book.promises.keys() { _ = book.release(order) }
+  }
+}

@@ -21,7 +21,7 @@ pub data Promise {
 
   // The day that the order is to go out. It's none while no day in the forecast will do.
   day: Day?,
-}
+} where (day else first_day) >= first_day
 
 // Whether a stack is the right species for a promise, and dry enough on the promised day.
 pub fn Outlook.suits(self, stack: StackId, promise: Promise) -> Bool {
@@ -37,12 +37,14 @@ pub fn Outlook.suits(self, stack: StackId, promise: Promise) -> Bool {
 
 // The first day that's beyond every forecast.
 pub fn Outlook.end(self) -> Day {
+  claim every drying in @stacks { @today + drying.readings.size <= result }
+
   @today + (@stacks.map(drying => drying.readings.size).max() else 0)
 }
 
 test "wood suits a promise at the limit itself, and only on days that are forecast" {
   outlook = Outlook { today: 10, stacks: [Drying { species: :birch, readings: [201, 200, 201] }] }
-  promise = Promise { species: :birch, limit: 20, liters: 1, first_day: 11, day: 11 }
+  promise = Promise { species: :birch, limit: 20, liters: 1, first_day: 9, day: 11 }
   expect outlook.suits(0, promise)
   expect not outlook.suits(0, Promise { ..promise, day: each(9, 10, 12, 13) })
   expect not outlook.suits(0, Promise { ..promise, day: none })
