@@ -1,0 +1,74 @@
+import ./samples { orders_header, stacks_header, weather_header }
+
+const two_days = "2026-05-01,11.5,65,1.7\n2026-05-02,-3,100,0\n"
+
+fn read(weather: Str = two_days, stacks: Str = "", orders: Str = "") -> Season {
+  Season.read(weather_header + weather, stacks_header + stacks, orders_header + orders)
+}
+
+fn problem(weather: Str = two_days, stacks: Str = "", orders: Str = "") -> Text {
+  _ = read(weather, stacks, orders) catch bad { return "{bad.input}: {bad.message}" }
+  "none"
+}
+
+test "rows are sorted by date, and keep their order within a day" {
+  season = read(
+    stacks: "C,birch,2026-05-02,1,45,\nB,alder,2026-05-01,1,45,2026-05-02\nA,birch,2026-05-01,1,45,",
+    orders: "Ülo,2026-05-02,birch,1,loose,20,2027-01-01\nMari, 2026-05-01 ,alder,1,stacked,19.5,",
+  )
+  expect season.weather.size == 2 and "{season.last}" == "2026-05-02"
+  expect season.stacks.map(row => row.stack) == ["B", "A", "C"]
+  expect season.orders.map(row => "{row.customer} {row.request().wanted}")
+    == ["Mari 2026-05-01", "Ülo 2027-01-01"]
+}
+
+test "the weather has to cover one day after another" {
+  expect problem("") == "weather: there are no days"
+  date = each("2026-05-02", "2026-05-04", "2026-04-30")
+  expect problem("{two_days}{date},1,1,1")
+    == "weather: line 4: expected the day after 2026-05-02, but found {date}"
+}
+
+test "stacks and orders that make no sense are refused" {
+  outside = "is outside the weather's days, 2026-05-01 to 2026-05-02"
+  expect problem(stacks: "A,birch,2026-04-30,1,45,") == "stacks: line 2: 2026-04-30 {outside}"
+  expect problem(stacks: "A,birch,2026-05-01,1,45,2026-05-03")
+    == "stacks: line 2: 2026-05-03 {outside}"
+  expect problem(stacks: "A,birch,2026-05-02,1,45,2026-05-01")
+    == "stacks: line 2: it's covered before it's built"
+  expect problem(stacks: "A,birch,2026-05-01,1,45,\na,alder,2026-05-01,1,45,")
+    == "stacks: line 3: there's already a stack named a"
+  expect problem(orders: "Mari,2026-05-03,birch,1,loose,20,")
+    == "orders: line 2: 2026-05-03 {outside}"
+  expect problem(orders: "Mari,2026-05-02,birch,1,loose,20,2026-05-01")
+    == "orders: line 2: it's wanted before it's placed"
+}
+
+test "a cell that's out of range is refused with its line and column" {
+  (row, column) = each(
+    (" ,2026-05-01,birch,1,loose,20,", "customer"),
+    ("Mari,2026-05-01,oak,1,loose,20,", "species"),
+    ("Mari,2026-05-01,birch,0,loose,20,", "liters"),
+    ("Mari,2026-05-01,birch,1.5,loose,20,", "liters"),
+    ("Mari,2026-05-01,birch,1,heaped,20,", "measure"),
+    ("Mari,2026-05-01,birch,1,loose,100.1,", "max_moisture_percent"),
+    ("Mari,2026-05-01,birch,1,loose,19.99,", "max_moisture_percent"),
+    ("Mari,2026-05-01,birch,1,loose,20,9999-01-01", "wanted"),
+  )
+  message = problem(orders: row)
+  expect message.starts_with("orders: line 2") and message.contains(column)
+}
+
+test "a file with the wrong columns is refused, even if it has no rows" {
+  expect Season.read(
+    weather_header + two_days,
+    each(orders_header, ""),
+    orders_header,
+  ) fails BadInput { input: :stacks, message: "line 1: there's no column named stack" }
+}
+
+test "a damaged file is read or refused, and doesn't panic" (position: u8, byte: u8) {
+  var row = copy "\"Mari\",2026-05-01,birch,1000,loose,20.5,2026-10-01\n".bytes
+  row[Int(position) % row.size] = byte
+  _ = problem(orders: row.utf8_lossy())
+}
