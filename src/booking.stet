@@ -1,0 +1,50 @@
+// Where an order stands with either book, and when a customer would notice a difference.
+import time { Date }
+import ./book { Lot }
+
+pub type Delivery = made(Date) | expected(Date) | undated
+
+// `promised` is the date that the customer was given when they ordered.
+pub data Booking { promised: Date, delivery: Delivery, lots: List<Lot> }
+
+// What the two books made of one order. A none means that it was refused.
+pub data Outcome { legacy: Booking?, current: Booking? }
+
+pub fn Outcome.dates_differ(self) -> Bool {
+  @legacy?.promised != @current?.promised or @legacy?.delivery != @current?.delivery
+}
+
+// Liters aren't compared, since the two convert nearly every loose order differently.
+pub fn Outcome.stacks_differ(self) -> Bool { stacks_of(@legacy) != stacks_of(@current) }
+
+fn stacks_of(booking: Booking?) -> Set<Int> {
+  var stacks = Set<Int>()
+  if booking is some(booked) {
+    for lot in booked.lots { stacks.add(lot.stack) }
+  }
+
+  stacks
+}
+
+test "dates and stacks count as differences, but liters don't" {
+  monday = Date { year: 2026, month: 9, day: 7 }
+  friday = Date { year: 2026, month: 9, day: 11 }
+  lot = Lot { stack: 0, liters: 700 }
+  legacy = Booking { promised: monday, delivery: :made(friday), lots: [lot] }
+  (current, dates, stacks): (Booking?, Bool, Bool) = each(
+    (legacy, false, false),
+    (Booking { ..legacy, lots: [Lot { stack: 0, liters: 667 }] }, false, false),
+    (Booking { ..legacy, lots: [lot, Lot { stack: 1, liters: 1 }] }, false, true),
+    (Booking { ..legacy, promised: friday }, true, false),
+    (Booking { ..legacy, delivery: :made(monday) }, true, false),
+    (Booking { ..legacy, delivery: :undated }, true, false),
+    (none, true, true),
+  )
+  outcome = Outcome { legacy, current }
+  expect outcome.dates_differ() == dates and outcome.stacks_differ() == stacks
+}
+
+test "an order that both refuse doesn't differ" {
+  outcome = Outcome { legacy: none, current: none }
+  expect not outcome.dates_differ() and not outcome.stacks_differ()
+}
