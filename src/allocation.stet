@@ -45,27 +45,31 @@ pub spec fn harms_no_other(
     }
 }
 
-// Returns the stacks with all of the order's wood set aside for the promised day, or none if that
-// can't be done. The order keeps whatever it holds that suits that day.
+// There isn't enough wood. The search drew all that it could from the stacks that it reached, so
+// another day can only do better if one of the rest suits it.
+pub data Shortage { unreached: List<StackId> }
+
+// Returns the stacks with all of the order's wood set aside for the promised day, or fails with a
+// Shortage. The order keeps whatever it holds that suits that day.
 pub fn allocate(
   take stacks: List<Stack>,
   promises: Promises,
   outlook: Outlook,
   order: OrderId,
   promise: Promise,
-) -> List<Stack>? {
+) -> List<Stack> {
   proved require held(stacks, order) <= promise.liters
-  claim if result is some(after) {
-    held(after, order) == promise.liters
-      and is_backed(after, outlook, order, promise)
-      and harms_no_other(old stacks, after, promises, outlook, order)
-      and same_wood(old stacks, after)
+  claim if succeeds {
+    held(result, order) == promise.liters
+      and is_backed(result, outlook, order, promise)
+      and harms_no_other(old stacks, result, promises, outlook, order)
+      and same_wood(old stacks, result)
   }
 
   // An order whose own wood will do needs nothing more.
   claim if held(old stacks, order) == promise.liters
       and is_backed(old stacks, outlook, order, promise) {
-    result is not none
+    succeeds
   }
 
   give_back_unsuitable(edit stacks, outlook, order, promise)
@@ -76,7 +80,7 @@ pub fn allocate(
     invariant harms_no_other(old stacks, stacks, promises, outlook, order)
     invariant same_wood(old stacks, stacks)
 
-    chain = try find_chain(stacks, promises, outlook, order, promise, missing)
+    chain = find_chain(stacks, promises, outlook, order, promise, missing)
     for move in chain.moves {
       invariant held(stacks, order) + missing == promise.liters
       invariant is_backed(stacks, outlook, order, promise)
@@ -146,10 +150,10 @@ fn find_chain(
   order: OrderId,
   promise: Promise,
   missing: Liters,
-) -> Chain? {
-  claim if result is some(chain) {
-    outlook.suits(chain.stack, promise)
-      and every move in chain.moves { is_fair(move, promises, outlook, order) }
+) -> Chain {
+  claim if succeeds {
+    outlook.suits(result.stack, promise)
+      and every move in result.moves { is_fair(move, promises, outlook, order) }
   }
 
   var queue = List<Chain>(), unreached = List<StackId>()
@@ -190,27 +194,23 @@ fn find_chain(
 
       if other == order { continue }
       theirs = promises.get(other) else panic("all wood is held for a promise")
-      var still_unreached = List<StackId>()
-      for to in unreached {
+      reached = unreached.filter(to => outlook.suits(to, theirs))
+      if reached.is_empty() { continue }
+      unreached.retain(to => not reached.has(to))
+      for to in reached {
         invariant every queued in queue {
           outlook.suits(queued.stack, promise)
             and every move in queued.moves { is_fair(move, promises, outlook, order) }
         }
 
-        if outlook.suits(to, theirs) {
-          var moves = copy chain.moves
-          moves.insert(0, Move { order: other, from, to })
-          queue.push(Chain { moves, stack: chain.stack, liters: min(chain.liters, liters) })
-        } else {
-          still_unreached.push(to)
-        }
+        var moves = copy chain.moves
+        moves.insert(0, Move { order: other, from, to })
+        queue.push(Chain { moves, stack: chain.stack, liters: min(chain.liters, liters) })
       }
-
-      unreached = still_unreached
     }
   }
 
-  none
+  fail Shortage { unreached }
 }
 
 fn apply(edit stacks: List<Stack>, move: Move, liters: Liters) {

@@ -17,7 +17,7 @@ fn Puzzle.order(edit self, liters: Liters, suitable: [Int]) -> Bool {
   }
 
   promise = Promise { species: :birch, limit: 20, liters, first_day: order, day: order }
-  @stacks = allocate(@stacks, @promises, @outlook, order, promise) else return false
+  @stacks = allocate(@stacks, @promises, @outlook, order, promise) catch _ { return false }
   @promises[order] = promise
   true
 }

@@ -141,12 +141,26 @@ fn reschedule_all(edit stacks: List<Stack>, edit promises: Promises, outlook: Ou
     }
 
     promise = promises[order]
+    if is_on_time(stacks, outlook, order, promise) { continue }
+
     day = schedule(edit stacks, promises, outlook, order, promise)
     if day != promise.day { has_changed = true }
     promises[order] = Promise { ..promise, day }
   }
 
   has_changed
+}
+
+// Most orders on most days need no search.
+fn is_on_time(stacks: [Stack], outlook: Outlook, order: OrderId, promise: Promise) -> Bool {
+  claim if result { is_backed(stacks, outlook, order, promise) }
+
+  if promise.day != promise.first_day { return false }
+  for at, stack in stacks {
+    if stack.held_for(order) > 0 and not outlook.suits(at, promise) { return false }
+  }
+
+  true
 }
 
 // Sets an order's wood aside for the earliest day that can be had, from its first day on.
@@ -173,13 +187,20 @@ fn schedule(
     0 < promise.liters == held(old stacks, order) and is_backed(old stacks, outlook, order, promise)
   claim if is_safe and promise.day is some(promised) { result is some(day) and day <= promised }
 
+  var could_help = List<StackId>.filled_by(stacks.size, at => at)
   for day in max(outlook.today, promise.first_day)..outlook.end() {
     invariant identical(stacks, old stacks)
     invariant if is_safe and promise.day is some(promised) { day <= promised }
 
-    // A day that doesn't work out may have moved others first, so each is tried on a copy.
     trial = Promise { ..promise, day }
-    stacks = allocate(copy stacks, promises, outlook, order, trial) else continue
+    if day != promise.day and not could_help.any(at => outlook.suits(at, trial)) { continue }
+
+    // A day that doesn't work out may have moved others first, so each is tried on a copy.
+    stacks = allocate(copy stacks, promises, outlook, order, trial) catch shortage {
+      could_help = shortage.unreached
+      continue
+    }
+
     return day
   }
 
