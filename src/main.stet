@@ -1,4 +1,4 @@
-// firewood WEATHER STACKS ORDERS
+// firewood [--journal] WEATHER STACKS ORDERS
 import cli
 import glue
 import io
@@ -13,6 +13,7 @@ data Options {
   weather: cli.File,  // a CSV file with a row for each day of the season
   stacks: cli.File,   // a CSV file with a row for each stack
   orders: cli.File,   // a CSV file with a row for each order
+  journal: Bool,      // first tell what happened each day, in both books
 }
 
 Options is cli.Cli { weather as "WEATHER", stacks as "STACKS", orders as "ORDERS" }
@@ -24,7 +25,8 @@ fn compare(options: Options) -> Text {
     io.read_text(options.orders.path()),
   )
   played = replay.play(given)
-  "{report.differences(given, played)}\n{report.unreserved(given, played)}"
+  journal = if options.journal { "{report.journal(given, played)}\n" } else { "" }
+  "{journal}{report.differences(given, played)}\n{report.unreserved(given, played)}"
 }
 
 fn report_error(exit_code: u8, message: Str) -> u8 {

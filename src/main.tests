@@ -79,6 +79,24 @@ test "a customer's orders are listed together, and a name can't forge a line" wi
   })
 }
 
+test "the journal tells each change, ahead of the same report" with scenarios {
+  with_season(july, "Mari,2026-04-02,birch,3000,loose,20,2026-08-15", () => {
+    journal = """
+      2026-04-01 Open is built: 5000 l of birch at 45.0%
+      2026-04-01 Shed is built: 5000 l of birch at 45.0%
+      2026-04-02 Mari, 3000 l of loose birch at up to 20.0%
+          old: promised 2026-08-15, expected 2026-08-15, from Open (2100 l)
+          new: promised 2026-08-15, expected 2026-08-15, from Open (2000 l)
+      2026-05-01 Shed is moved under cover
+      2026-08-15 Mari, 3000 l of loose birch at up to 20.0%
+          old: promised 2026-08-15, delivered 2026-08-15, from Open (2100 l)
+          new: promised 2026-08-15, delivered 2026-08-15, from Open (2000 l)
+      """
+    stdout = "{journal}\n\n{run_command(all_files).stdout}"
+    expect run_command("--journal {all_files}") == CommandResult { stdout }
+  })
+}
+
 test "bad input exits with 2, and says where" with scenarios {
   with_season(july, "Mari,2026-04-02,birch,0,loose,20,", () => {
     expect run_command(all_files) == CommandResult {

@@ -9,15 +9,26 @@ import ./season { Season }
 import ./stack { OrderId, StackId }
 import ./wood { Liters, Request }
 
+// An order has an event on the day that it's placed, and on each day that either book changes it.
+pub type Event = built(StackId) | covered(StackId) | order(OrderId, Outcome)
+
 pub data Replay {
   // One for each of the season's orders.
   outcomes: List<Outcome>,
 
   // The new book's free wood in each stack when the season ends.
   unreserved: List<Liters>,
+
+  journal: List<(Date, Event)>,
 }
 
-type Yards { legacy: OldYard, book: Book, today: Date, outcomes: List<Outcome> = [] }
+type Yards {
+  legacy: OldYard,
+  book: Book,
+  today: Date,
+  outcomes: List<Outcome> = [],
+  journal: List<(Date, Event)> = [],
+}
 
 pub fn play(season: Season) -> Replay {
   var yards = Yards {
@@ -28,6 +39,7 @@ pub fn play(season: Season) -> Replay {
 
   for at, weather in season.weather {
     yards.today = date_of(season.first.day_number() + at)
+    yesterday = copy yards.outcomes
     yards.build_and_cover(season)
 
     // Existing promises get first call on the wood, before the day's new orders.
@@ -38,10 +50,15 @@ pub fn play(season: Season) -> Replay {
 
     yards.deliver_legacy()
     yards.deliver_current()
+    yards.note_changes(yesterday)
     yards.legacy.advance(weather)
   }
 
-  Replay { outcomes: yards.outcomes, unreserved: yards.book.stacks.map(stack => stack.free) }
+  Replay {
+    outcomes: yards.outcomes,
+    unreserved: yards.book.stacks.map(stack => stack.free),
+    journal: yards.journal,
+  }
 }
 
 fn Yards.build_and_cover(edit self, season: Season) {
@@ -49,9 +66,13 @@ fn Yards.build_and_cover(edit self, season: Season) {
     if row.built == @today {
       @legacy.build(row.species, row.stacked_liters, row.moisture_percent)
       @book.add_stack(row.stacked_liters)
+      @journal.push((@today, :built(stack)))
     }
 
-    if row.covered == @today { @legacy.cover(stack) }
+    if row.covered == @today {
+      @legacy.cover(stack)
+      @journal.push((@today, :covered(stack)))
+    }
   }
 }
 
@@ -98,6 +119,12 @@ fn Yards.deliver_current(edit self) {
     }
 
     @outcomes[order].current = booking
+  }
+}
+
+fn Yards.note_changes(edit self, yesterday: [Outcome]) {
+  for order, outcome in @outcomes {
+    if yesterday.get(order) != outcome { @journal.push((@today, :order(order, outcome))) }
   }
 }
 

@@ -2,7 +2,7 @@
 import printf
 import unicode
 import ./booking { Booking, Outcome }
-import ./replay { Replay }
+import ./replay { Event, Replay }
 import ./season { OrderRow, Season }
 import ./wood
 
@@ -16,8 +16,7 @@ pub fn differences(season: Season, played: Replay) -> Text {
     edit text =
       customers.get_or_insert(unicode.name_key(order.customer), "{safe(order.customer)}\n")
     text.add("  Ordered {order.placed}, {describe_order(order)}: {what}\n")
-    text.add("    old: {describe_booking(season, outcome.legacy)}\n")
-    text.add("    new: {describe_booking(season, outcome.current)}\n")
+    text.add(describe_outcome(season, outcome))
     count += 1
   }
 
@@ -46,6 +45,31 @@ pub fn unreserved(season: Season, played: Replay) -> Text {
   }
 
   if lines.is_empty() { "No wood is left to sell.\n" } else { "Left to sell:\n{lines}" }
+}
+
+// Tells the season day by day, with both books side by side.
+pub fn journal(season: Season, played: Replay) -> Text {
+  played.journal.map(((date, event)) => "{date} {describe_event(season, event)}").join("")
+}
+
+fn describe_event(season: Season, event: Event) -> Text {
+  match event {
+    :built(stack) => {
+      row = season.stacks[stack]
+      "{safe(row.stack)} is built: {row.stacked_liters} l of {row.species} at {row.moisture_percent}%\n"
+    }
+    :covered(stack) => "{safe(season.stacks[stack].stack)} is moved under cover\n"
+    :order(order, outcome) => {
+      row = season.orders[order]
+      "{safe(row.customer)}, {describe_order(row)}\n{describe_outcome(season, outcome)}"
+    }
+  }
+}
+
+fn describe_outcome(season: Season, outcome: Outcome) -> Text {
+  legacy = describe_booking(season, outcome.legacy)
+  current = describe_booking(season, outcome.current)
+  "    old: {legacy}\n    new: {current}\n"
 }
 
 fn describe_order(order: OrderRow) -> Text {
