@@ -27,7 +27,11 @@ pub data Promise {
 pub fn Outlook.suits(self, stack: StackId, promise: Promise) -> Bool {
   // What goes out today is judged by today's moisture, and not by a forecast.
   claim if result and promise.day == @today { @stacks[stack].readings[0] <= promise.limit.units }
-  claim if result { @stacks[stack].species == promise.species }
+  claim if result {
+    @stacks[stack].species == promise.species
+      and promise.day is some(promised)
+      and @stacks[stack].readings[promised - @today] <= promise.limit.units
+  }
 
   drying = @stacks.get(stack) else return false
   day = promise.day else return false
