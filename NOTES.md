@@ -16,3 +16,23 @@
 4. An accepted order always has all of its wood set aside, and gets all of it, of the right species.
 5. Converting between loose and stacked volume never shorts a customer or overstates the stock.
 6. Every customer whose delivery dates or stacks differ is listed, and nobody else.
+
+## Other rules
+- The season is the days in the weather file. A stack or an order dated outside it is an error, though
+  an order may be wanted after it ends.
+- Each day, in turn: stacks are built and covered, open orders are reviewed, new orders are placed in
+  the file's order, wood goes out, and then the day's weather acts.
+- Neither book sees the future. A forecast assumes normal weather and a stack's present cover, and
+  reaches 366 days ahead.
+- Moisture is a share of the wet weight, and is rounded up to a tenth of a percent. Rain can wet an
+  open stack again.
+- An order that can't be promised a day from the stacks already built is refused, and isn't tried again.
+- An order goes out whole, on one day, and never before the date that it was first promised.
+- Among suitable stacks, an order takes the oldest that has room for all that it needs, or else is
+  split from the oldest on. Others are moved only when free wood won't do.
+- Open orders are reviewed oldest first. A delayed one comes forward again when it can. One that no
+  day suits keeps its wood, and waits with no date.
+- An order differs if only one book accepts it, or in the date first promised, the date delivered (or
+  still expected when the season ends), or the set of stacks. Liters alone don't count.
+- Names of customers and stacks are compared without regard to case. Two stacks can't share a name.
+- Dates are in the years 1 to 9997, so that the forecast fits Python's calendar.
