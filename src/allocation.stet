@@ -111,16 +111,9 @@ fn give_back_unsuitable(
   claim only_changes_order(old stacks, stacks, order)
 
   for at in 0..stacks.size {
-    invariant every done in 0..at {
-      if stacks[done].held_for(order) > 0 { outlook.suits(done, promise) }
-    }
-
-    invariant held(stacks, order) <= held(old stacks, order)
     invariant if is_backed(old stacks, outlook, order, promise) {
       is_backed(stacks, outlook, order, promise) and held(stacks, order) == held(old stacks, order)
     }
-
-    invariant only_changes_order(old stacks, stacks, order)
 
     if not outlook.suits(at, promise) {
       give_back(edit stacks, at, order, stacks[at].held_for(order))

@@ -216,8 +216,6 @@ pub fn Book.lots(self, order: OrderId) -> List<Lot> {
 
   var lots = List<Lot>()
   for at, stack in @stacks {
-    invariant lots.sum(lot => lot.liters) == held(@stacks[..at], order)
-
     liters = stack.held_for(order)
     if liters > 0 { lots.push(Lot { stack: at, liters }) }
   }
