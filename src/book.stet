@@ -34,6 +34,7 @@ pub fn Book.new(take outlook: Outlook) -> Book { Book { outlook } }
 // Stacks are numbered from 0 as they're added. One isn't used until the outlook covers it.
 pub fn Book.add_stack(edit self, liters: Liters) {
   claim @stacks.size == old @stacks.size + 1 and @stacks[old @stacks.size].built == liters
+  claim same_wood(old @stacks, @stacks[..old @stacks.size]) and identical(@promises, old @promises)
 
   @stacks.push(Stack.new(liters))
 }
@@ -244,6 +245,16 @@ pub fn Book.release(edit self, order: OrderId) -> List<Lot>? {
       and every lot in lots {
         @stacks[lot.stack].sold == (old @stacks)[lot.stack].sold + lot.liters
       }
+  }
+
+  // No other order is lost or changed, and no wood appears.
+  claim every other, theirs in old @promises {
+    if other != order { @promises.get(other) == theirs }
+  }
+
+  claim identical(@outlook, old @outlook) and @stacks.size == old @stacks.size
+  claim every at, was in old @stacks {
+    @stacks[at].built == was.built and @stacks[at].sold >= was.sold
   }
 
   promise = try @promises.get(order)
