@@ -92,7 +92,7 @@ test "in any season, customers get whole orders of dry wood that was there to se
   stacks: [SomeStack; 4],
   orders: [SomeOrder; 8],
 ) {
-  set_time_limit(120s)
+  set_time_limit(300s)  // Every run replays three months in Python.
   stack_rows = [0, 1, 2, 3].map(at => {
     stack = stacks[at]
     covered = if has_surprises and stack.covered is some(days) {
