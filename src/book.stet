@@ -7,6 +7,11 @@ import ./wood { Liters, Request }
 // An order's share of one stack.
 pub data Lot { stack: StackId, liters: Liters }
 
+// How much these lots take from one stack.
+pub spec fn share(lots: [Lot], stack: Int) -> Int {
+  lots.sum(lot => if lot.stack == stack { lot.liters } else { 0 })
+}
+
 pub type Book {
   pub readonly outlook: Outlook,
   pub readonly stacks: List<Stack> = [],
@@ -33,8 +38,9 @@ pub fn Book.new(take outlook: Outlook) -> Book { Book { outlook } }
 
 // Stacks are numbered from 0 as they're added. One isn't used until the outlook covers it.
 pub fn Book.add_stack(edit self, liters: Liters) {
-  claim @stacks.size == old @stacks.size + 1 and @stacks[old @stacks.size].built == liters
-  claim same_wood(old @stacks, @stacks[..old @stacks.size]) and identical(@promises, old @promises)
+  claim @stacks.size == old @stacks.size + 1 and identical(@stacks[..old @stacks.size], old @stacks)
+  claim @stacks.last() is some(added) and added.built == added.free == liters and added.sold == 0
+  claim identical(@promises, old @promises) and identical(@outlook, old @outlook)
 
   @stacks.push(Stack.new(liters))
 }
@@ -44,7 +50,10 @@ pub fn Book.place(edit self, order: OrderId, request: Request) -> Day? {
   require not @promises.has(order)
 
   // A new order never pushes back a date already promised to someone else.
-  claim every other, promise in old @promises { @promises.get(other) == promise }
+  claim every other: OrderId {
+    if other != order { @promises.get(other) == (old @promises).get(other) }
+  }
+
   claim identical(@outlook, old @outlook) and same_wood(old @stacks, @stacks)
 
   claim if result is none { identical(self, old self) }
@@ -215,8 +224,14 @@ pub fn Book.lots(self, order: OrderId) -> List<Lot> {
     lot.stack < @stacks.size and 0 < lot.liters == @stacks[lot.stack].held_for(order)
   }
 
+  claim every at, stack in @stacks { share(result, at) == stack.held_for(order) }
+
   var lots = List<Lot>()
   for at, stack in @stacks {
+    invariant every each, counted in @stacks {
+      share(lots, each) == if each < at { counted.held_for(order) } else { 0 }
+    }
+
     liters = stack.held_for(order)
     if liters > 0 { lots.push(Lot { stack: at, liters }) }
   }
@@ -238,23 +253,30 @@ pub fn Book.release(edit self, order: OrderId) -> List<Lot>? {
     }
   }
 
-  // The customer gets the whole order, once, and it's taken off the stacks that it came from.
+  // The customer gets the whole order, once.
   claim if result is some(lots) and (old @promises).get(order) is some(promise) {
-    lots.sum(lot => lot.liters) == promise.liters
-      and not @promises.has(order)
-      and every lot in lots {
-        @stacks[lot.stack].sold == (old @stacks)[lot.stack].sold + lot.liters
+    lots.sum(lot => lot.liters) == promise.liters and not @promises.has(order)
+  }
+
+  // Each stack sells what it held for the order and no more, and that's what the customer gets.
+  claim identical(@outlook, old @outlook) and @stacks.size == old @stacks.size
+  claim if result is some(lots) {
+    (every lot in lots { lot.stack < @stacks.size and lot.liters > 0 })
+      and every at, was in old @stacks {
+        share(lots, at) == was.held_for(order) and @stacks[at].sold == was.sold + share(lots, at)
       }
   }
 
-  // No other order is lost or changed, and no wood appears.
-  claim every other, theirs in old @promises {
-    if other != order { @promises.get(other) == theirs }
+  // No free wood appears or vanishes, and every other order keeps its promise and its wood.
+  claim every at, was in old @stacks {
+    @stacks[at].built == was.built and @stacks[at].free == was.free
   }
 
-  claim identical(@outlook, old @outlook) and @stacks.size == old @stacks.size
-  claim every at, was in old @stacks {
-    @stacks[at].built == was.built and @stacks[at].sold >= was.sold
+  claim every other: OrderId {
+    if other != order {
+      @promises.get(other) == (old @promises).get(other)
+        and every at, was in old @stacks { @stacks[at].held_for(other) == was.held_for(other) }
+    }
   }
 
   promise = try @promises.get(order)

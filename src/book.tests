@@ -74,6 +74,14 @@ test "an order is released once, and only on its day" {
   expect book.place(2, birch(1)) is none
 }
 
+test "a release leaves the free wood and the other orders' wood where they are" {
+  var book = book_of([[200, 200], [200, 200], [200, 200]])
+  expect book.place(0, birch(1200)) == 0 and book.place(1, birch(300, wanted: 1)) == 1
+  expect book.release(0) == [Lot { stack: 0, liters: 1000 }, Lot { stack: 1, liters: 200 }]
+  expect book.stacks.map(stack => (stack.sold, stack.free)) == [(1000, 0), (200, 500), (0, 1000)]
+  expect book.lots(1) == [Lot { stack: 1, liters: 300 }]
+}
+
 fn Book.day_of(self, order: OrderId) -> Day? { @promises[order].day }
 
 test "when its stack dries slowly, an order moves to another and keeps its day" {

@@ -53,7 +53,7 @@ pub fn Stack.give_back(edit self, order: OrderId, liters: Liters) {
 
 // An order's wood leaves the yard.
 pub fn Stack.sell(edit self, order: OrderId) {
-  claim @held_for(order) == 0 and @built == old @built
+  claim @held_for(order) == 0 and @built == old @built and @free == old @free
   claim @sold == old @sold + (old self).held_for(order)
   claim every other: OrderId {
     if other != order { @held_for(other) == (old self).held_for(other) }
