@@ -1,4 +1,5 @@
 // These tests call the real Python module.
+import ./drying_model { Pile }
 import ./wood { Measure, Volume }
 
 const first_of_may = time.Date { year: 2026, month: 5, day: 1 }
@@ -50,6 +51,77 @@ test "any weather leaves a moisture that can be read" (
   var yard = yard_with([species], moisture)
   for weather in days { yard.advance(weather) }
   expect yard.forecast(0).size == 367
+}
+
+// The reading of a stack that was at 40% before this day's weather.
+fn after_one_day(
+  species: Species,
+  is_covered: Bool,
+  temperature_c: Celsius,
+  humidity_percent: Humidity,
+  rain_mm: Millimeters,
+) -> Reading {
+  var yard = yard_with([species], 40)
+  if is_covered { yard.cover(0) }
+  yard.advance(Weather { temperature_c, humidity_percent, rain_mm })
+  yard.forecast(0)[0]
+}
+
+// These were worked out by hand. At 20 degrees and 50% humidity, wood dries toward 11.5%.
+test after_one_day {
+  :birch, false, 20, 50, 0    => 385  // 40 - 28.5 * 0.055 = 38.43
+  :alder, false, 20, 50, 0    => 382  // 40 - 28.5 * 0.065 = 38.15
+  :birch, false, 5, 50, 0     => 393  // Half the warmth: 39.22
+  :birch, false, 20, 0, 0     => 361  // Twice as fast, toward 4%: 36.04
+  :birch, false, 20, 50, 6    => 393  // Half the drying, and a little soaking: 39.23
+  :birch, true, 20, 50, 6     => 385  // A roof keeps off all of the rain.
+  :birch, false, -30, 50, 0   => 400  // Nothing dries below -10 degrees,
+  :birch, false, 20, 100, 0   => 400  // or in saturated air.
+  :birch, false, 20, 100, 400 => 409  // A sixth of the way to 45%: 40.83
+}
+
+test "in every month, each kind of stack has exactly the model's forecast" {
+  today = time.Date { year: 2028, month: each(1..=12), day: 28 }
+  var yard = OldYard.open(today)
+  kinds: [(Species, Bool)] = [(:birch, false), (:birch, true), (:alder, false), (:alder, true)]
+  for at, (species, is_covered) in kinds {
+    var pile = Pile.new(species, 47.3)
+    pile.is_covered = is_covered
+    yard.build(species, 1, 47.3)
+    if is_covered { yard.cover(at) }
+    expect yard.forecast(at) == pile.forecast(today)
+  }
+}
+
+type DayOfYear = Int where 0 <= it <= 365
+type StackOfTwo = Int where 0 <= it <= 1
+type Step = weather(Weather) | cover(StackOfTwo)
+
+// Python keeps each day's normal weather between forecasts, so this asks after every step.
+test "whatever the weather and the roofs, every reading is exactly the model's" (
+  start: DayOfYear,
+  stacks: [(Species, Moisture); 2],
+  steps: [Step; 8],
+) {
+  var today = time.Date.from_day_number(first_of_may.day_number() + start)
+  var yard = OldYard.open(today)
+  var piles = stacks.map(((species, moisture)) => Pile.new(species, moisture))
+  for (species, moisture) in stacks { yard.build(species, 1, moisture) }
+  for step in steps {
+    match step {
+      :weather(weather) => {
+        yard.advance(weather)
+        for edit pile in piles { pile.advance(weather) }
+        today = time.Date.from_day_number(today.day_number() + 1)
+      }
+      :cover(stack) => {
+        yard.cover(stack)
+        piles[stack].is_covered = true
+      }
+    }
+
+    for at, pile in piles { expect yard.forecast(at) == pile.forecast(today) }
+  }
 }
 
 test "a Python exception is a failure" {
