@@ -1,7 +1,8 @@
 // These tests call the real Python module.
+import ./drawn { SomeSeason }
+import ./drying_model { Pile }
 import ./old_yard { Reading }
-import ./samples { april, august, first_of_april, july, june, may, september, wet }
-import ./wood { Measure, Species }
+import ./samples { april, august, july, june, may, september, wet }
 
 fn season_of(months: [Str], stacks: Str, orders: Str) -> Season {
   Season.read(
@@ -47,30 +48,6 @@ test "a stack can be built, covered and sold in one day" {
   expect current == legacy and current.delivery == :made(season.last)
 }
 
-type Early = Int where 0 <= it <= 20
-type Offset = Int where 0 <= it <= 60
-type Liters100 = Int where 1 <= it <= 30
-type Percent = Int where 18 <= it <= 28
-
-data SomeStack {
-  species: Species,
-  built: Early,
-  size: Liters100,
-  moisture: Percent,
-  covered: Offset?,
-}
-
-data SomeOrder {
-  species: Species,
-  placed: Offset,
-  size: Liters100,
-  measure: Measure,
-  limit: Percent,
-  wait: Offset,
-}
-
-fn after(days: Int) -> Date { date_of(first_of_april.day_number() + days) }
-
 // Each stack's moisture on a morning, from a Python yard that takes no orders.
 fn moisture_on(season: Season, stack: StackId, morning: Date) -> Reading {
   row = season.stacks[stack]
@@ -87,35 +64,10 @@ fn moisture_on(season: Season, stack: StackId, morning: Date) -> Reading {
 }
 
 test "in any season, customers get whole orders of dry wood that was there to sell" (
-  has_surprises: Bool,
-  is_wet: [Bool; 3],
-  stacks: [SomeStack; 4],
-  orders: [SomeOrder; 8],
+  some_season: SomeSeason,
 ) {
   set_time_limit(300s)  // Every run replays three months in Python.
-  stack_rows = [0, 1, 2, 3].map(at => {
-    stack = stacks[at]
-    covered = if has_surprises and stack.covered is some(days) {
-      "{after(stack.built + days)}"
-    } else {
-      ""
-    }
-
-    "S{at},{stack.species},{after(stack.built)},{200 * stack.size},{stack.moisture},{covered}"
-  })
-
-  order_rows = orders.map(order => {
-    wood = "{order.species},{100 * order.size},{order.measure},{order.limit}"
-    "Mari,{after(order.placed)},{wood},{after(order.placed + order.wait)}"
-  })
-
-  months = [april, may, june]
-  season = season_of(
-    [0, 1, 2].map(at => if has_surprises and is_wet[at] { wet } else { months[at] }),
-    stack_rows.join("\n"),
-    order_rows.join("\n"),
-  )
-
+  season = some_season.read()
   replay = play(season)
   var left = season.stacks.map(row => Int(row.stacked_liters))
   for at, order in season.orders {
@@ -133,11 +85,95 @@ test "in any season, customers get whole orders of dry wood that was there to se
     }
 
     // If the weather does as forecast and no roof changes it, later orders never cost anyone a day.
-    if not has_surprises {
+    if not some_season.has_surprises {
       expect booking.delivery == :made(booking.promised)
         or booking.delivery == :expected(booking.promised)
     }
   }
 
   expect left == replay.unreserved.map(liters => Int(liters))
+}
+
+// A stack as the drying model has it on a morning, with no help from Python.
+fn pile_on(season: Season, stack: StackId, morning: Date) -> Pile {
+  row = season.stacks[stack]
+  var pile = Pile.new(row.species, row.moisture_percent)
+  for date in row.built.through(morning) {
+    if row.covered == date { pile.is_covered = true }
+    if date < morning {
+      pile.advance(season.weather[time.days_between(season.first, date)])
+    }
+  }
+
+  pile
+}
+
+// What the old module should do with an order. `delivered` is none if that's after the season.
+data OldOrder { lot: Lot, promised: Date, delivered: Date? }
+
+// The old module's rule, from README.md: the oldest stack with room for the whole order.
+fn old_order(season: Season, order: OrderId, earlier: [OldOrder?]) -> OldOrder? {
+  row = season.orders[order]
+  liters = if row.measure is :loose { (7 * row.liters).ceil_div(10) } else { row.liters }
+  limit = row.max_moisture_percent.units
+  lots = earlier.filter_map(other => other?.lot)
+  for stack, built in season.stacks {
+    taken = lots.filter(lot => lot.stack == stack).sum(lot => lot.liters)
+    if built.built > row.placed or built.species != row.species { continue }
+    if taken + liters > built.stacked_liters { continue }
+
+    wait = time.days_between(row.placed, row.wanted else row.placed)
+    forecast = pile_on(season, stack, row.placed).forecast(row.placed)
+    days = forecast[wait..].find_where(reading => reading <= limit) else continue
+    promised = Date.from_day_number(row.placed.day_number() + wait + days)
+    delivered = promised.through(season.last)
+      .first_where(date => pile_on(season, stack, date).reading() <= limit)
+    return OldOrder { lot: Lot { stack, liters }, promised, delivered }
+  }
+
+  none
+}
+
+fn OldOrder.on_evening(self, date: Date) -> Booking {
+  Booking {
+    promised: @promised,
+    delivery: if @delivered is some(delivered) and delivered <= date {
+      :made(delivered)
+    } else if date < @promised {
+      :expected(@promised)
+    } else {
+      :undated
+    },
+    lots: [@lot],
+  }
+}
+
+// What the journal last said of an order, up to the evening of this date.
+fn last_told(replay: Replay, order: OrderId, evening: Date) -> Outcome? {
+  var told: Outcome? = none
+  for (date, event) in replay.journal {
+    if date <= evening and event is :order(about, outcome) and about == order { told = outcome }
+  }
+
+  told
+}
+
+test "in any season, the old module's dates and stacks are recorded exactly, day by day" (
+  some_season: SomeSeason,
+) {
+  set_time_limit(300s)  // Every run replays three months in Python.
+  season = some_season.read()
+  replay = play(season)
+  var expected = List<OldOrder?>()
+  for order, row in season.orders {
+    expected.push(old_order(season, order, expected))
+    expect last_told(replay, order, season.last) == replay.outcomes[order]
+    for date in season.first.through(season.last) {
+      told = last_told(replay, order, date)
+      expect (told is none) == (date < row.placed)
+      if told is some(outcome) {
+        expect outcome.legacy == expected[order].map(booked => booked.on_evening(date))
+      }
+    }
+  }
 }
