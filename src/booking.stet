@@ -10,14 +10,46 @@ pub data Booking { promised: Date, delivery: Delivery, lots: List<Lot> }
 // What the two books made of one order. A none means that it was refused.
 pub data Outcome { legacy: Booking?, current: Booking? }
 
+// Whether the customer would notice which book took the order, as NOTES.md words it.
+pub spec fn differs(outcome: Outcome) -> Bool {
+  has_other_dates(outcome) or has_other_stacks(outcome)
+}
+
+pub spec fn has_other_dates(outcome: Outcome) -> Bool {
+  match (outcome.legacy, outcome.current) {
+    (some(legacy), some(current)) =>
+      legacy.promised != current.promised or legacy.delivery != current.delivery
+    (none, none) => false
+    else => true
+  }
+}
+
+pub spec fn has_other_stacks(outcome: Outcome) -> Bool {
+  any stack: Int {
+    draws_on(outcome.legacy, stack) != draws_on(outcome.current, stack)
+  }
+}
+
+spec fn draws_on(booking: Booking?, stack: Int) -> Bool {
+  booking is some(booked) and any lot in booked.lots { lot.stack == stack }
+}
+
 pub fn Outcome.dates_differ(self) -> Bool {
+  claim result == has_other_dates(self)
+
   @legacy?.promised != @current?.promised or @legacy?.delivery != @current?.delivery
 }
 
 // Liters aren't compared, since the two convert nearly every loose order differently.
-pub fn Outcome.stacks_differ(self) -> Bool { stacks_of(@legacy) != stacks_of(@current) }
+pub fn Outcome.stacks_differ(self) -> Bool {
+  claim result == has_other_stacks(self)
+
+  stacks_of(@legacy) != stacks_of(@current)
+}
 
 fn stacks_of(booking: Booking?) -> Set<Int> {
+  claim every stack: Int { result.has(stack) == draws_on(booking, stack) }
+
   var stacks = Set<Int>()
   if booking is some(booked) {
     for lot in booked.lots { stacks.add(lot.stack) }

@@ -1,31 +1,86 @@
 // Puts a replayed season into words.
 import printf
 import unicode
-import ./booking { Booking, Outcome }
+import ./booking { Booking, Outcome, differs }
 import ./replay { Event, Replay }
 import ./season { OrderRow, Season }
+import ./stack { OrderId }
 import ./wood
+
+// Each customer's orders that differ, under the key of their name.
+type Listing = Map<Text, List<OrderId>>
+
+fn listing(orders: [OrderRow], outcomes: [Outcome]) -> Listing {
+  require outcomes.size == orders.size
+
+  // Every customer whose dates or stacks differ is listed, with each order that does.
+  claim every order, outcome in outcomes {
+    if differs(outcome) {
+      result.get(unicode.name_key(orders[order].customer)) is some(listed) and listed.has(order)
+    }
+  }
+
+  // Nobody else is, and no order is listed twice or under another's name.
+  claim lists_only(result, orders, outcomes, outcomes.size)
+  claim result.values().sum(listed => listed.size) == outcomes.count(outcome => differs(outcome))
+
+  var customers = Listing()
+  for order, outcome in outcomes {
+    invariant every done in 0..order {
+      if differs(outcomes[done]) {
+        customers.get(unicode.name_key(orders[done].customer)) is some(listed) and listed.has(done)
+      }
+    }
+
+    invariant lists_only(customers, orders, outcomes, order)
+    invariant customers.values().sum(listed => listed.size)
+      == outcomes[..order].count(done => differs(done))
+
+    if difference(outcome) is not none {
+      customers.get_or_insert(unicode.name_key(orders[order].customer), []).push(order)
+    }
+  }
+
+  customers
+}
+
+// Whether each entry has some orders, all below `end`, that are that customer's and that differ.
+spec fn lists_only(customers: Listing, orders: [OrderRow], outcomes: [Outcome], end: Int) -> Bool {
+  end <= outcomes.size == orders.size and every customer, listed in customers {
+    listed.size > 0
+      and (every at in 1..listed.size { listed[at - 1] < listed[at] })
+      and every order in listed {
+        order < end
+          and differs(outcomes[order])
+          and unicode.name_key(orders[order].customer) == customer
+      }
+  }
+}
 
 // Lists each customer with the orders that differ, in the order that the first of those were
 // placed.
 pub fn differences(season: Season, played: Replay) -> Text {
-  var customers = Map<Text, Text>(), count = 0
-  for at, outcome in played.outcomes {
-    what = difference(outcome) else continue
-    order = season.orders[at]
-    edit text =
-      customers.get_or_insert(unicode.name_key(order.customer), "{safe(order.customer)}\n")
-    text.add("  Ordered {order.placed}, {describe_order(order)}: {what}\n")
-    text.add(describe_outcome(season, outcome))
-    count += 1
+  customers = listing(season.orders, played.outcomes).values()
+  count = customers.sum(listed => listed.size)
+  var text =
+    "Orders that differ from {season.first} to {season.last}: {count} of {season.orders.size}\n"
+  for listed in customers {
+    text.add("\n{safe(season.orders[listed[0]].customer)}\n")
+    for order in listed {
+      row = season.orders[order]
+      outcome = played.outcomes[order]
+      what = difference(outcome) else panic("only orders that differ are listed")
+      text.add("  Ordered {row.placed}, {describe_order(row)}: {what}\n")
+      text.add(describe_outcome(season, outcome))
+    }
   }
 
-  summary =
-    "Orders that differ from {season.first} to {season.last}: {count} of {season.orders.size}\n"
-  ([summary] + customers.values()).join("\n")
+  text
 }
 
 fn difference(outcome: Outcome) -> Str? {
+  claim (result is not none) == differs(outcome)
+
   match (outcome.dates_differ(), outcome.stacks_differ()) {
     (true, true) => "dates and stacks differ"
     (true, false) => "dates differ"
