@@ -1,14 +1,19 @@
 #!/usr/bin/env python3
-"""Replays a busy, oversold year with a wet summer, and checks the report's arithmetic.
+"""Replays a busy, oversold year with a wet summer, and checks every order, listed or not.
 
 By hand, it takes the numbers of stacks and orders as arguments.
 """
+import csv
 import os
 import random
 import re
 import subprocess
 import sys
 from datetime import date, timedelta
+
+sys.dont_write_bytecode = True
+sys.path.insert(0, os.path.join(os.path.dirname(os.path.abspath(__file__)), "..", "legacy"))
+import yard
 
 stack_count, order_count = map(int, sys.argv[1:] or (100, 1000))
 rng = random.Random(1)
@@ -45,19 +50,65 @@ with open("orders.csv", "w") as file:
         wood = rng.choice(["birch", "alder"]), rng.randint(500, 5000), rng.choice(["loose", "stacked"])
         print(f"C{number}", day(placed), *wood, rng.choice([18, 20, 22, 25]), wanted, sep=",", file=file)
 
-command = [os.environ["PROGRAM"], "weather.csv", "stacks.csv", "orders.csv"]
-report = subprocess.run(command, check=True, stdout=subprocess.PIPE, text=True, timeout=600).stdout
-print(report.splitlines()[0])
+command = [os.environ["PROGRAM"], "--journal", "weather.csv", "stacks.csv", "orders.csv"]
+output = subprocess.run(command, check=True, stdout=subprocess.PIPE, text=True, timeout=600).stdout
+journal, summary, *entries, unreserved = output.split("\n\n")
+print(summary)
 
-listed = re.findall(r"Ordered \S+ (\d+) l of (\w+) .*\n +old: .*\n +new: (.*)", report)
-assert f": {len(listed)} of {order_count}\n" in report
-assert sum("delivered" in new for _, _, new in listed) > order_count // 4
-for liters, measure, new in listed:
-    lots = [(name, int(share)) for name, share in re.findall(r"(S\d+) \((\d+) l\)", new)]
-    owed = -(-2 * int(liters) // 3) if measure == "loose" else int(liters)
-    assert new == "refused" or sum(share for _, share in lots) == owed, new
-    for name, share in lots:
+
+def read_rows(name):
+    with open(name) as file:
+        return list(csv.DictReader(file))
+
+
+def lots_of(booking):
+    return {name: int(share) for name, share in re.findall(r"(S\d+) \((\d+) l\)", booking)}
+
+
+def dates_of(booking):
+    return booking.split(", from ")[0]
+
+
+# Each customer has one order, and the journal's last word on it is how it ended.
+orders = {row["customer"]: row for row in read_rows("orders.csv")}
+told = re.findall(r"^\S+ (C\d+), .*\n +old: (.*)\n +new: (.*)", journal, re.MULTILINE)
+ended = {customer: (old, new) for customer, old, new in told}
+assert ended.keys() == orders.keys()
+
+# The report has just the customers who differ, oldest order first.
+listed = [re.fullmatch(r"(C\d+)\n  Ordered .*\n +old: (.*)\n +new: (.*)", entry).groups() for entry in entries]
+assert listed == [
+    (customer, old, new)
+    for customer, (old, new) in ended.items()
+    if dates_of(old) != dates_of(new) or lots_of(old).keys() != lots_of(new).keys()
+]
+assert summary.endswith(f": {len(listed)} of {order_count}")
+assert len(listed) < order_count and sum("delivered" in new for _, _, new in listed) > order_count // 4
+
+# Each stack's reading on each day, from the drying model alone.
+stacks = {row["stack"]: row for row in read_rows("stacks.csv")}
+weather = read_rows("weather.csv")
+readings = {}
+for name, stack in stacks.items():
+    moisture = float(stack["moisture_percent"])
+    for row in weather:
+        if row["date"] >= stack["built"]:
+            readings[name, row["date"]] = yard.reading(moisture)
+            is_covered = "" < stack["covered"] <= row["date"]
+            sky = yard.Weather(*(float(row[field]) for field in yard.Weather._fields))
+            kept, added = yard.drying_step(stack["species"], is_covered, sky)
+            moisture = moisture * kept + added
+
+# Each order is whole, and went out dry. Every liter is sold, promised or left to sell.
+for customer, (_, new) in ended.items():
+    order, lots = orders[customer], lots_of(new)
+    owed = -(-2 * int(order["liters"]) // 3) if order["measure"] == "loose" else int(order["liters"])
+    assert new == "refused" or sum(lots.values()) == owed, new
+    for name, share in lots.items():
         sizes[name] -= share
-for name, left in re.findall(r"(S\d+): (\d+) l", report):
+        assert stacks[name]["species"] == order["species"], new
+        for delivered in re.findall(r"delivered ([\d-]+)", new):
+            assert readings[name, delivered] <= 10 * int(order["max_moisture_percent"]), new
+for name, left in re.findall(r"(S\d+): (\d+) l", unreserved):
     sizes[name] -= int(left)
-assert min(sizes.values()) >= 0
+assert set(sizes.values()) == {0}
