@@ -58,6 +58,18 @@ pub type Season {
   pub readonly stacks: List<StackRow> = [],
   pub readonly orders: List<OrderRow> = [],
 }
+  claim @weather.size > 0 and @last.day_number() == @first.day_number() + @weather.size - 1
+  claim every row in @stacks { @first <= row.built <= @last }
+  claim every row in @stacks {
+    if row.covered is some(covered) { row.built <= covered <= @last }
+  }
+  claim every row in @orders { @first <= row.placed <= @last }
+  claim every later, row in @stacks {
+    every earlier in @stacks[..later] { earlier.built <= row.built }
+  }
+  claim every later, row in @orders {
+    every earlier in @orders[..later] { earlier.placed <= row.placed }
+  }
 
 pub type Input = weather | stacks | orders
 pub data BadInput { input: Input, message: Text }
