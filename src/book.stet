@@ -102,7 +102,7 @@ pub fn Book.review(edit self, take outlook: Outlook) {
 }
 
 // Whether the same orders are open, and nothing but their days has changed.
-spec fn keeps_terms(before: Promises, after: Promises) -> Bool {
+pub spec fn keeps_terms(before: Promises, after: Promises) -> Bool {
   (every order, _ in after { before.has(order) }) and every order, was in before {
     after.get(order) is some(now) and now == Promise { ..was, day: now.day }
   }

@@ -1,10 +1,11 @@
 // Plays a season through the Python module and the new book, a day at a time. Both see the same
 // moisture, which is the module's, but each has its own copy of the wood to sell.
 import time { Date }
-import ./book { Book, Lot }
+import ./book { Lot }
 import ./booking { Booking, Outcome }
+import ./ledger { Ledger, date_of }
 import ./old_yard { OldYard }
-import ./outlook { Day, Drying, Outlook }
+import ./outlook { Drying, Outlook }
 import ./season { Season }
 import ./stack { OrderId, StackId }
 import ./wood { Liters, Request }
@@ -24,8 +25,11 @@ pub data Replay {
 
 type Yards {
   legacy: OldYard,
-  book: Book,
+  legacy_bookings: List<Booking?> = [],
+  ledger: Ledger,
   today: Date,
+
+  // Where each order stood at the end of the last day that was played.
   outcomes: List<Outcome> = [],
   journal: List<(Date, Event)> = [],
 }
@@ -33,13 +37,12 @@ type Yards {
 pub fn play(season: Season) -> Replay {
   var yards = Yards {
     legacy: OldYard.open(season.first),
-    book: Book.new(Outlook { today: season.first.day_number(), stacks: [] }),
+    ledger: Ledger.new(season.first.day_number()),
     today: season.first,
   }
 
   for at, weather in season.weather {
     yards.today = date_of(season.first.day_number() + at)
-    yesterday = copy yards.outcomes
     yards.build_and_cover(season)
 
     // Existing promises get first call on the wood, before the day's new orders.
@@ -49,14 +52,14 @@ pub fn play(season: Season) -> Replay {
     }
 
     yards.deliver_legacy()
-    yards.deliver_current()
-    yards.note_changes(yesterday)
+    yards.ledger.send_due()
+    yards.note_changes()
     yards.legacy.advance(weather)
   }
 
   Replay {
     outcomes: yards.outcomes,
-    unreserved: yards.book.stacks.map(stack => stack.free),
+    unreserved: yards.ledger.book.stacks.map(stack => stack.free),
     journal: yards.journal,
   }
 }
@@ -65,7 +68,7 @@ fn Yards.build_and_cover(edit self, season: Season) {
   for stack, row in season.stacks {
     if row.built == @today {
       @legacy.build(row.species, row.stacked_liters, row.moisture_percent)
-      @book.add_stack(row.stacked_liters)
+      @ledger.add_stack(row.stacked_liters)
       @journal.push((@today, :built(stack)))
     }
 
@@ -78,15 +81,15 @@ fn Yards.build_and_cover(edit self, season: Season) {
 
 fn Yards.review(edit self, season: Season) {
   var stacks = List<Drying>()
-  for stack in 0..@book.stacks.size {
+  for stack in 0..@ledger.book.stacks.size {
     stacks.push(Drying { species: season.stacks[stack].species, readings: @legacy.forecast(stack) })
   }
 
-  @book.review(Outlook { today: @today.day_number(), stacks })
+  @ledger.review(Outlook { today: @today.day_number(), stacks })
 }
 
 fn Yards.place(edit self, order: OrderId, request: Request) {
-  require order == @outcomes.size
+  require order == @ledger.requests.size
 
   legacy = @legacy.reserve(order, request).map(reserved => Booking {
     promised: reserved.promised,
@@ -94,14 +97,14 @@ fn Yards.place(edit self, order: OrderId, request: Request) {
     lots: [Lot { stack: reserved.stack, liters: reserved.liters }],
   })
 
-  current = @book.place(order, request).map(_ => @open_booking(order))
-  @outcomes.push(Outcome { legacy, current })
+  @legacy_bookings.push(legacy)
+  @ledger.place(request)
 }
 
 fn Yards.deliver_legacy(edit self) {
   sent = @legacy.deliver()
-  for order, edit outcome in @outcomes {
-    if edit outcome.legacy is some(booking) {
+  for order, edit legacy in @legacy_bookings {
+    if edit legacy is some(booking) {
       if sent.has(order) {
         booking.delivery = :made(@today)
       } else if booking.delivery == :expected(@today) {
@@ -111,30 +114,13 @@ fn Yards.deliver_legacy(edit self) {
   }
 }
 
-fn Yards.deliver_current(edit self) {
-  for order in @book.promises.keys() {
-    var booking = @open_booking(order)
-    if @book.release(order) is some(lots) {
-      booking = Booking { ..booking, delivery: :made(@today), lots }
-    }
-
-    @outcomes[order].current = booking
+fn Yards.note_changes(edit self) {
+  var outcomes = List<Outcome>()
+  for order, current in take @ledger.bookings() {
+    outcome = Outcome { legacy: @legacy_bookings[order], current }
+    if @outcomes.get(order) != outcome { @journal.push((@today, :order(order, outcome))) }
+    outcomes.push(outcome)
   }
-}
 
-fn Yards.note_changes(edit self, yesterday: [Outcome]) {
-  for order, outcome in @outcomes {
-    if yesterday.get(order) != outcome { @journal.push((@today, :order(order, outcome))) }
-  }
+  @outcomes = outcomes
 }
-
-fn Yards.open_booking(self, order: OrderId) -> Booking {
-  promise = @book.promises[order]
-  Booking {
-    promised: date_of(promise.first_day),
-    delivery: if promise.day is some(day) { :expected(date_of(day)) } else { :undated },
-    lots: @book.lots(order),
-  }
-}
-
-fn date_of(day: Day) -> Date { Date.from_day_number(day) }

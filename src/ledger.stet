@@ -1,0 +1,267 @@
+// The new book's side of a season: the book, and a record of the orders that have left it.
+import time { Date }
+import ./allocation { held, same_wood }
+import ./book { Book, Lot, keeps_terms, share }
+import ./booking { Booking }
+import ./outlook { Day, Outlook, Promise }
+import ./stack { OrderId, Stack, StackId }
+import ./wood { Liters, Request }
+
+// Orders are numbered from 0 as they're placed.
+pub type Ledger {
+  pub readonly book: Book,
+  pub readonly requests: List<Request> = [],
+
+  // This is none for an order that was refused, or that's still in the book.
+  pub readonly sent: List<Booking?> = [],
+}
+  claim @sent.size == @requests.size
+
+  // The book has each open order as the customer asked for it.
+  claim every order, promise in @book.promises {
+    order < @sent.size and @sent[order] is none and is_promise_for(promise, @requests[order])
+  }
+
+  claim every order, sent in @sent {
+    if sent is some(booking) {
+      booking.delivery is :made(_) and fills(booking, @requests[order], @book.stacks.size)
+    }
+  }
+
+  // The wood that each stack has sold is the wood that the customers got.
+  claim every at, stack in @book.stacks { stack.sold == taken(@sent, at) }
+
+spec fn is_promise_for(promise: Promise, request: Request) -> Bool {
+  promise.species == request.species
+    and promise.limit == request.limit
+    and is_enough(promise.liters, request)
+    and promise.first_day >= request.wanted.day_number()
+}
+
+spec fn is_enough(liters: Int, request: Request) -> Bool {
+  match request.volume.measure {
+    :stacked => liters == request.volume.liters
+    :loose => 3 * liters >= 2 * request.volume.liters > 3 * (liters - 1)
+  }
+}
+
+// Whether a booking is for all of the wood that was asked for, from stacks that exist, and no
+// sooner than it was wanted.
+pub spec fn fills(booking: Booking, request: Request, stack_count: Int) -> Bool {
+  is_enough(booking.lots.sum(lot => lot.liters), request)
+    and (every lot in booking.lots { lot.stack < stack_count })
+    and booking.promised.day_number() >= request.wanted.day_number()
+    and match booking.delivery {
+      :made(date) | :expected(date) => date.day_number() >= booking.promised.day_number()
+      :undated => true
+    }
+}
+
+// All that these bookings take from one stack.
+pub spec fn taken(bookings: [Booking?], stack: Int) -> Int {
+  bookings.sum(booking => taken_by(booking, stack))
+}
+
+pub spec fn taken_by(booking: Booking?, stack: Int) -> Int {
+  if booking is some(booked) { share(booked.lots, stack) } else { 0 }
+}
+
+pub fn Ledger.new(today: Day) -> Ledger {
+  claim result.book.stacks.is_empty() and result.requests.is_empty()
+
+  Ledger { book: Book.new(Outlook { today, stacks: [] }) }
+}
+
+pub fn Ledger.add_stack(edit self, liters: Liters) {
+  claim @book.stacks.size == old @book.stacks.size + 1
+  claim @book.stacks[old @book.stacks.size].built == liters
+  claim same_wood(old @book.stacks, @book.stacks[..old @book.stacks.size])
+  claim identical(@book.promises, old @book.promises)
+  claim @requests == old @requests and @sent == old @sent
+
+  @book.add_stack(liters)
+}
+
+pub fn Ledger.review(edit self, take outlook: Outlook) {
+  claim identical(@book.outlook, old outlook) and same_wood(old @book.stacks, @book.stacks)
+  claim keeps_terms(old @book.promises, @book.promises)
+  claim @requests == old @requests and @sent == old @sent
+
+  @book.review(outlook)
+}
+
+pub fn Ledger.place(edit self, request: Request) {
+  claim @requests == old @requests + [request] and @sent == old @sent + [none]
+  claim identical(@book.outlook, old @book.outlook) and same_wood(old @book.stacks, @book.stacks)
+
+  // A new order never pushes back a date already promised to someone else.
+  claim every other in 0..old @requests.size {
+    @book.promises.get(other) == (old @book.promises).get(other)
+  }
+
+  _ = @book.place(@requests.size, request)
+  @requests.push(request)
+  @sent.push(none)
+}
+
+// Sends out the orders that are promised for today, and leaves the rest as they are.
+pub fn Ledger.send_due(edit self) {
+  claim is_same_day(old self, self)
+  claim every order in 0..@requests.size { is_sent_if_due(old self, self, order) }
+
+  for order in 0..@requests.size {
+    invariant is_same_day(old self, self)
+    invariant every done in 0..order { is_sent_if_due(old self, self, done) }
+    invariant every later in order..@requests.size { is_left_alone(old self, self, later) }
+
+    @send_if_due(order)
+  }
+}
+
+fn Ledger.send_if_due(edit self, order: OrderId) {
+  require order < @requests.size
+  claim is_same_day(old self, self) and is_sent_if_due(old self, self, order)
+  claim every other in 0..@requests.size {
+    if other != order { is_left_alone(old self, self, other) }
+  }
+
+  promise = @book.promises.get(order) else return
+  lots = @book.release(order) else return
+  today = date_of(@book.outlook.today)
+  @sent[order] = Booking { promised: date_of(promise.first_day), delivery: :made(today), lots }
+}
+
+// Whether the two have the same orders, stacks and outlook.
+pub spec fn is_same_day(before: Ledger, after: Ledger) -> Bool {
+  after.requests == before.requests
+    and identical(after.book.outlook, before.book.outlook)
+    and after.book.stacks.size == before.book.stacks.size
+    and every at, stack in after.book.stacks { stack.built == before.book.stacks[at].built }
+}
+
+pub spec fn is_sent_if_due(before: Ledger, after: Ledger, order: OrderId) -> Bool {
+  outlook = before.book.outlook
+  if before.book.promises.get(order) is some(promise) and promise.day == outlook.today {
+    after.sent.get(order) is some(some(booking))
+      and booking.promised.day_number() == promise.first_day
+      and booking.delivery is :made(date)
+      and date.day_number() == outlook.today
+      and is_dry(booking.lots, before.requests[order], outlook)
+  } else {
+    is_left_alone(before, after, order)
+  }
+}
+
+spec fn is_left_alone(before: Ledger, after: Ledger, order: OrderId) -> Bool {
+  after.sent.get(order) == before.sent.get(order)
+    and after.book.promises.get(order) == before.book.promises.get(order)
+}
+
+// Whether the wood is of the species that was asked for, and meets the limit on the outlook's day.
+pub spec fn is_dry(lots: [Lot], request: Request, outlook: Outlook) -> Bool {
+  every lot in lots {
+    outlook.stacks.get(lot.stack) is some(drying)
+      and drying.species == request.species
+      and drying.readings.first() is some(reading)
+      and reading <= request.limit.units
+  }
+}
+
+// Where each order stands now. A none means that it was refused.
+pub fn Ledger.bookings(self) -> List<Booking?> {
+  claim result.size == @requests.size
+  claim every order, booking in result { is_told(booking, self, order) }
+  claim every order, booking in result {
+    if booking is some(booked) { fills(booked, @requests[order], @book.stacks.size) }
+  }
+
+  // Each of a stack's liters is in exactly one booking, or else is free.
+  claim every at, stack in @book.stacks { taken(result, at) + stack.free == stack.built }
+
+  var bookings = List<Booking?>()
+  for order in 0..@requests.size {
+    invariant bookings.size == order
+    invariant every done, booking in bookings { is_told(booking, self, done) }
+    invariant every done, booking in bookings {
+      if booking is some(booked) { fills(booked, @requests[done], @book.stacks.size) }
+    }
+
+    invariant every at, stack in @book.stacks {
+      taken(bookings, at) == taken(@sent[..order], at) + held_below(stack, order)
+    }
+
+    prove every stack in @book.stacks {
+      held_below(stack, order + 1) == held_below(stack, order) + stack.held_for(order)
+    } by {
+      one_more_hold(stack, order)
+    }
+
+    bookings.push(@booking(order))
+  }
+
+  prove every at, stack in @book.stacks {
+    held_below(stack, @requests.size) == stack.holds.values().sum()
+  } by {
+    holds_add_up(@book, at, @requests.size)
+  }
+
+  bookings
+}
+
+// Whether a booking says what the book has promised for an order, or else how it was sent.
+pub spec fn is_told(booking: Booking?, ledger: Ledger, order: OrderId) -> Bool {
+  promise = ledger.book.promises.get(order) else return ledger.sent.get(order) == some(booking)
+  booking is some(booked)
+    and booked.promised.day_number() == promise.first_day
+    and (every at, stack in ledger.book.stacks { share(booked.lots, at) == stack.held_for(order) })
+    and match booked.delivery {
+      :made(_) => false
+      :expected(date) => promise.day == date.day_number()
+      :undated => promise.day is none
+    }
+}
+
+fn Ledger.booking(self, order: OrderId) -> Booking? {
+  require order < @requests.size
+  claim is_told(result, self, order)
+  claim if result is some(booked) { fills(booked, @requests[order], @book.stacks.size) }
+  claim every at, stack in @book.stacks {
+    taken_by(result, at) == taken_by(@sent[order], at) + stack.held_for(order)
+  }
+
+  promise = @book.promises.get(order) else return @sent[order]
+  Booking {
+    promised: date_of(promise.first_day),
+    delivery: if promise.day is some(day) { :expected(date_of(day)) } else { :undated },
+    lots: @book.lots(order),
+  }
+}
+
+pub fn date_of(day: Day) -> Date {
+  claim result.day_number() == day
+
+  proof time.date_round_trip_from_day(day)
+  Date.from_day_number(day)
+}
+
+// What a stack holds for the orders that are numbered below `end`.
+spec fn held_below(stack: Stack, end: Int) -> Int {
+  stack.holds.entry_list().sum(hold => if hold.key < end { hold.value } else { 0 })
+}
+
+proof fn one_more_hold(stack: Stack, order: OrderId) {
+  claim held_below(stack, order + 1) == held_below(stack, order) + stack.held_for(order)
+
+  prove stack.holds.entry_list().sum(hold => if hold.key == order { hold.value } else { 0 })
+    == stack.held_for(order)
+}
+
+proof fn holds_add_up(book: Book, at: StackId, end: Int) {
+  require at < book.stacks.size
+  require every order, _ in book.promises { order < end }
+  claim held_below(book.stacks[at], end) == book.stacks[at].holds.values().sum()
+
+  prove every order, _ in book.stacks[at].holds { order < end } by {
+    prove 0 < book.stacks[at].held_for(order) <= held(book.stacks, order)
+  }
+}
