@@ -169,14 +169,7 @@ pub spec fn is_dry(lots: [Lot], request: Request, outlook: Outlook) -> Bool {
 
 // Where each order stands now. A none means that it was refused.
 pub fn Ledger.bookings(self) -> List<Booking?> {
-  claim result.size == @requests.size
-  claim every order, booking in result { is_told(booking, self, order) }
-  claim every order, booking in result {
-    if booking is some(booked) { fills(booked, @requests[order], @book.stacks.size) }
-  }
-
-  // Each of a stack's liters is in exactly one booking, or else is free.
-  claim every at, stack in @book.stacks { taken(result, at) + stack.free == stack.built }
+  claim is_report_of(result, self)
 
   var bookings = List<Booking?>()
   for order in 0..@requests.size {
@@ -206,6 +199,19 @@ pub fn Ledger.bookings(self) -> List<Booking?> {
   }
 
   bookings
+}
+
+// Whether these are all of the ledger's orders, and each liter of a stack is either in one of them
+// or free.
+pub spec fn is_report_of(bookings: [Booking?], ledger: Ledger) -> Bool {
+  bookings.size == ledger.requests.size
+    and (every order, booking in bookings { is_told(booking, ledger, order) })
+    and (every order, booking in bookings {
+      if booking is some(booked) {
+        fills(booked, ledger.requests[order], ledger.book.stacks.size)
+      }
+    })
+    and every at, stack in ledger.book.stacks { taken(bookings, at) + stack.free == stack.built }
 }
 
 // Whether a booking says what the book has promised for an order, or else how it was sent.

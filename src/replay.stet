@@ -1,12 +1,13 @@
 // Plays a season through the Python module and the new book, a day at a time. Both see the same
 // moisture, which is the module's, but each has its own copy of the wood to sell.
 import time { Date }
+import ./allocation { same_wood }
 import ./book { Lot }
 import ./booking { Booking, Outcome }
-import ./ledger { Ledger, date_of }
-import ./old_yard { OldYard }
+import ./ledger { Ledger, date_of, fills, is_dry, is_report_of, taken }
+import ./old_yard { Legacy, OldYard }
 import ./outlook { Drying, Outlook }
-import ./season { Season }
+import ./season { Season, StackRow }
 import ./stack { OrderId, StackId }
 import ./wood { Liters, Request }
 
@@ -35,6 +36,26 @@ type Yards {
 }
 
 pub fn play(season: Season) -> Replay {
+  claim if succeeds {
+    result.outcomes.size == season.orders.size and result.unreserved.size == season.stacks.size
+  }
+
+  // No stack is promised for more liters than it holds, and the rest of it is left to sell.
+  claim if succeeds {
+    every at, row in season.stacks {
+      taken(current_of(result.outcomes), at) + result.unreserved[at] == row.stacked_liters
+    }
+  }
+
+  // An accepted order has all of its wood. If it went out, that wood was dry enough on the day.
+  claim if succeeds {
+    every order, row in season.orders {
+      if result.outcomes[order].current is some(booking) {
+        fills(booking, row.request(), season.stacks.size) and went_out_dry(booking, row.request())
+      }
+    }
+  }
+
   var yards = Yards {
     legacy: OldYard.open(season.first),
     ledger: Ledger.new(season.first.day_number()),
@@ -42,15 +63,20 @@ pub fn play(season: Season) -> Replay {
   }
 
   for at, weather in season.weather {
+    invariant has_stacks_before(yards.ledger, season, season.first.day_number() + at)
+    invariant has_orders_before(yards.ledger.requests, season, season.first.day_number() + at)
+    invariant is_report_of(current_of(yards.outcomes), yards.ledger)
+    invariant every order, sent in yards.ledger.sent {
+      if sent is some(booking) { went_out_dry(booking, yards.ledger.requests[order]) }
+    }
+
     yards.today = date_of(season.first.day_number() + at)
     yards.build_and_cover(season)
 
     // Existing promises get first call on the wood, before the day's new orders.
-    yards.review(season)
-    for order, row in season.orders {
-      if row.placed == yards.today { yards.place(order, row.request()) }
-    }
-
+    stacks = season.stacks[..yards.ledger.book.stacks.size]
+    yards.ledger.review(read_outlook(edit yards.legacy, stacks, yards.today))
+    yards.place_orders(season)
     yards.deliver_legacy()
     yards.ledger.send_due()
     yards.note_changes()
@@ -64,8 +90,54 @@ pub fn play(season: Season) -> Replay {
   }
 }
 
+spec fn current_of(outcomes: [Outcome]) -> [Booking?] { outcomes.map(outcome => outcome.current) }
+
+// Whether a delivery's wood suited the order, by what Python said of it on the day that it left.
+spec fn went_out_dry(booking: Booking, request: Request) -> Bool {
+  if booking.delivery is :made(date) {
+    any read_outlook returned outlook {
+      outlook.today == date.day_number() and is_dry(booking.lots, request, outlook)
+    }
+  }
+}
+
+// Whether the book has just the stacks that were built before this day, each with its own size.
+spec fn has_stacks_before(ledger: Ledger, season: Season, day: Int) -> Bool {
+  ledger.book.stacks.size <= season.stacks.size
+    and (every at, row in season.stacks {
+      (at < ledger.book.stacks.size) == (row.built.day_number() < day)
+    })
+    and every at, stack in ledger.book.stacks { stack.built == season.stacks[at].stacked_liters }
+}
+
+// Whether these are just the orders that were placed before this day.
+spec fn has_orders_before(requests: [Request], season: Season, day: Int) -> Bool {
+  requests.size <= season.orders.size
+    and (every at, row in season.orders { (at < requests.size) == (row.placed.day_number() < day) })
+    and every at, request in requests { request == season.orders[at].request() }
+}
+
 fn Yards.build_and_cover(edit self, season: Season) {
+  proved require has_stacks_before(@ledger, season, @today.day_number())
+  claim if succeeds { has_stacks_before(@ledger, season, @today.day_number() + 1) }
+  claim @today == old @today
+    and @ledger.requests == old @ledger.requests
+    and @ledger.sent == old @ledger.sent
+
   for stack, row in season.stacks {
+    invariant @today == old @today
+      and @ledger.requests == old @ledger.requests
+      and @ledger.sent == old @ledger.sent
+    invariant @ledger.book.stacks.size <= season.stacks.size
+    invariant every at, other in season.stacks {
+      (at < @ledger.book.stacks.size)
+        == (other.built.day_number() < @today.day_number() + if at < stack { 1 } else { 0 })
+    }
+
+    invariant every at, added in @ledger.book.stacks {
+      added.built == season.stacks[at].stacked_liters
+    }
+
     if row.built == @today {
       @legacy.build(row.species, row.stacked_liters, row.moisture_percent)
       @ledger.add_stack(row.stacked_liters)
@@ -79,26 +151,73 @@ fn Yards.build_and_cover(edit self, season: Season) {
   }
 }
 
-fn Yards.review(edit self, season: Season) {
-  var stacks = List<Drying>()
-  for stack in 0..@ledger.book.stacks.size {
-    stacks.push(Drying { species: season.stacks[stack].species, readings: @legacy.forecast(stack) })
+// Each stack's own species, and what Python now says of its moisture.
+fn read_outlook(edit legacy: OldYard, stacks: [StackRow], today: Date) -> Outlook {
+  claim if succeeds {
+    result.today == today.day_number() and result.stacks.size == stacks.size
   }
 
-  @ledger.review(Outlook { today: @today.day_number(), stacks })
+  claim if succeeds {
+    every at, drying in result.stacks {
+      drying.species == stacks[at].species and is_forecast(at, drying)
+    }
+  }
+
+  var outlook = Outlook { today: today.day_number(), stacks: [] }
+  for stack, row in stacks {
+    invariant outlook.today == today.day_number() and outlook.stacks.size == stack
+    invariant every at, drying in outlook.stacks {
+      drying.species == stacks[at].species and is_forecast(at, drying)
+    }
+
+    outlook.stacks.push(Drying { species: row.species, readings: legacy.forecast(stack) })
+  }
+
+  outlook
 }
 
-fn Yards.place(edit self, order: OrderId, request: Request) {
-  require order == @ledger.requests.size
+spec fn is_forecast(stack: Int, drying: Drying) -> Bool {
+  any Legacy.forecast(_, asked) returned readings { asked == stack and readings == drying.readings }
+}
 
-  legacy = @legacy.reserve(order, request).map(reserved => Booking {
-    promised: reserved.promised,
-    delivery: :expected(reserved.promised),
-    lots: [Lot { stack: reserved.stack, liters: reserved.liters }],
-  })
+fn Yards.place_orders(edit self, season: Season) {
+  proved require has_orders_before(@ledger.requests, season, @today.day_number())
+  claim if succeeds {
+    has_orders_before(@ledger.requests, season, @today.day_number() + 1)
+  }
 
-  @legacy_bookings.push(legacy)
-  @ledger.place(request)
+  claim @today == old @today and only_adds_orders(old @ledger, @ledger)
+
+  for order, row in season.orders {
+    invariant @today == old @today and only_adds_orders(old @ledger, @ledger)
+    invariant @ledger.requests.size <= season.orders.size
+    invariant every at, other in season.orders {
+      (at < @ledger.requests.size)
+        == (other.placed.day_number() < @today.day_number() + if at < order { 1 } else { 0 })
+    }
+
+    invariant every at, request in @ledger.requests { request == season.orders[at].request() }
+
+    if row.placed != @today { continue }
+    @legacy_bookings.push(@legacy.reserve(order, row.request()).map(reserved => Booking {
+      promised: reserved.promised,
+      delivery: :expected(reserved.promised),
+      lots: [Lot { stack: reserved.stack, liters: reserved.liters }],
+    }))
+
+    @ledger.place(row.request())
+  }
+}
+
+// A new order never pushes back a date already promised to someone else.
+spec fn only_adds_orders(before: Ledger, after: Ledger) -> Bool {
+  identical(after.book.outlook, before.book.outlook)
+    and same_wood(before.book.stacks, after.book.stacks)
+    and before.requests.is_prefix_of(after.requests)
+    and (every order, sent in after.sent { sent == (before.sent.get(order) else none) })
+    and every order in 0..before.requests.size {
+      after.book.promises.get(order) == before.book.promises.get(order)
+    }
 }
 
 fn Yards.deliver_legacy(edit self) {
@@ -115,8 +234,13 @@ fn Yards.deliver_legacy(edit self) {
 }
 
 fn Yards.note_changes(edit self) {
+  claim is_report_of(current_of(@outcomes), @ledger) and identical(@ledger, old @ledger)
+
+  bookings = @ledger.bookings()
   var outcomes = List<Outcome>()
-  for order, current in take @ledger.bookings() {
+  for order, current in bookings {
+    invariant current_of(outcomes) == bookings[..order]
+
     outcome = Outcome { legacy: @legacy_bookings[order], current }
     if @outcomes.get(order) != outcome { @journal.push((@today, :order(order, outcome))) }
     outcomes.push(outcome)
