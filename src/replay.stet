@@ -56,6 +56,39 @@ pub fn play(season: Season) -> Replay {
     }
   }
 
+  // The module starts on the first day, and is given each day's weather in turn.
+  claim Legacy.open.calls.size <= 1
+  claim before Legacy.open(today) { today == season.first }
+  claim before Legacy.advance(_, weather) {
+    season.weather.get(Legacy.advance.calls.size) == weather
+  }
+
+  claim if succeeds { Legacy.advance.calls.size == season.weather.size }
+
+  // It's told of each stack, roof and order as the files have it, and on its own day.
+  claim before Legacy.build(_, species, liters, moisture) {
+    season.stacks.get(Legacy.build.calls.size) is some(row)
+      and row.built.day_number() == model_day(season)
+      and (species, liters, moisture) == (row.species, row.stacked_liters, row.moisture_percent)
+  }
+
+  claim before Legacy.cover(_, stack) {
+    season.stacks.get(stack) is some(row)
+      and row.covered is some(date)
+      and date.day_number() == model_day(season)
+  }
+
+  claim before Legacy.reserve(_, order, request) {
+    season.orders.get(order) is some(row)
+      and row.placed.day_number() == model_day(season)
+      and request == row.request()
+  }
+
+  // So the moisture that the book gets for a day is that day's, with every stack and roof in place.
+  claim before read_outlook(_, _, today) {
+    today.day_number() == model_day(season) and has_told_of_stacks(season, today.day_number() + 1)
+  }
+
   var yards = Yards {
     legacy: OldYard.open(season.first),
     ledger: Ledger.new(season.first.day_number()),
@@ -65,6 +98,9 @@ pub fn play(season: Season) -> Replay {
   for at, weather in season.weather {
     invariant has_stacks_before(yards.ledger, season, season.first.day_number() + at)
     invariant has_orders_before(yards.ledger.requests, season, season.first.day_number() + at)
+    invariant Legacy.advance.calls.size == at
+      and Legacy.build.calls.size == yards.ledger.book.stacks.size
+    invariant has_told_of_stacks(season, season.first.day_number() + at)
     invariant is_report_of(current_of(yards.outcomes), yards.ledger)
     invariant every order, sent in yards.ledger.sent {
       if sent is some(booking) { went_out_dry(booking, yards.ledger.requests[order]) }
@@ -101,6 +137,19 @@ spec fn went_out_dry(booking: Booking, request: Request) -> Bool {
   }
 }
 
+// The day that the module has been brought to.
+spec fn model_day(season: Season) -> Int { season.first.day_number() + Legacy.advance.calls.size }
+
+// Whether the module has been told of each stack that was built or covered before this day.
+spec fn has_told_of_stacks(season: Season, day: Int) -> Bool {
+  every at, row in season.stacks {
+    (row.built.day_number() >= day or at < Legacy.build.calls.size)
+      and if row.covered is some(date) and date.day_number() < day {
+        Legacy.cover(stack: at) called
+      }
+  }
+}
+
 // Whether the book has just the stacks that were built before this day, each with its own size.
 spec fn has_stacks_before(ledger: Ledger, season: Season, day: Int) -> Bool {
   ledger.book.stacks.size <= season.stacks.size
@@ -120,6 +169,7 @@ spec fn has_orders_before(requests: [Request], season: Season, day: Int) -> Bool
 fn Yards.build_and_cover(edit self, season: Season) {
   proved require has_stacks_before(@ledger, season, @today.day_number())
   claim if succeeds { has_stacks_before(@ledger, season, @today.day_number() + 1) }
+  claim if succeeds { has_covered(season.stacks, @today) }
   claim @today == old @today
     and @ledger.requests == old @ledger.requests
     and @ledger.sent == old @ledger.sent
@@ -128,6 +178,7 @@ fn Yards.build_and_cover(edit self, season: Season) {
     invariant @today == old @today
       and @ledger.requests == old @ledger.requests
       and @ledger.sent == old @ledger.sent
+    invariant has_covered(season.stacks[..stack], @today)
     invariant @ledger.book.stacks.size <= season.stacks.size
     invariant every at, other in season.stacks {
       (at < @ledger.book.stacks.size)
@@ -148,6 +199,12 @@ fn Yards.build_and_cover(edit self, season: Season) {
       @legacy.cover(stack)
       @journal.push((@today, :covered(stack)))
     }
+  }
+}
+
+spec fn has_covered(stacks: [StackRow], today: Date) -> Bool {
+  every at, row in stacks {
+    if row.covered == today { Legacy.cover(stack: at) called }
   }
 }
 
