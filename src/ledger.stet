@@ -94,6 +94,8 @@ pub fn Ledger.place(edit self, request: Request) {
   claim @requests == old @requests + [request] and @sent == old @sent + [none]
   claim identical(@book.outlook, old @book.outlook) and same_wood(old @book.stacks, @book.stacks)
 
+  claim was_answered(old @requests.size, first_day(self, old @requests.size))
+
   // A new order never pushes back a date already promised to someone else.
   claim every other in 0..old @requests.size {
     @book.promises.get(other) == (old @book.promises).get(other)
@@ -104,9 +106,20 @@ pub fn Ledger.place(edit self, request: Request) {
   @sent.push(none)
 }
 
+// Whether the book gave an order this day when it was placed, or for a none, refused it.
+pub spec fn was_answered(order: OrderId, day: Int?) -> Bool {
+  any Book.place(_, placed, _) returned answer { placed == order and answer == day }
+}
+
+// The day that an order was first promised, whether or not it has gone out.
+pub spec fn first_day(ledger: Ledger, order: OrderId) -> Int? {
+  if ledger.book.promises.get(order) is some(promise) { return promise.first_day }
+  if ledger.sent.get(order) is some(some(booking)) { booking.promised.day_number() } else { none }
+}
+
 // Sends out the orders that are promised for today, and leaves the rest as they are.
 pub fn Ledger.send_due(edit self) {
-  claim is_same_day(old self, self)
+  claim is_same_day(old self, self) and has_nothing_due(self, @book.outlook.today)
   claim every order in 0..@requests.size { is_sent_if_due(old self, self, order) }
 
   for order in 0..@requests.size {
@@ -129,6 +142,12 @@ fn Ledger.send_if_due(edit self, order: OrderId) {
   lots = @book.release(order) else return
   today = date_of(@book.outlook.today)
   @sent[order] = Booking { promised: date_of(promise.first_day), delivery: :made(today), lots }
+}
+
+pub spec fn has_nothing_due(ledger: Ledger, today: Int) -> Bool {
+  every _, promise in ledger.book.promises {
+    if promise.liters > 0 and promise.day is some(day) { day > today }
+  }
 }
 
 // Whether the two have the same orders, stacks and outlook.

@@ -2,9 +2,11 @@
 // moisture, which is the module's, but each has its own copy of the wood to sell.
 import time { Date }
 import ./allocation { same_wood }
-import ./book { Lot }
+import ./book { Book, Lot }
 import ./booking { Booking, Outcome }
-import ./ledger { Ledger, date_of, fills, is_dry, is_report_of, taken }
+import ./ledger {
+  Ledger, date_of, fills, first_day, has_nothing_due, is_dry, is_report_of, taken, was_answered,
+}
 import ./old_yard { Legacy, OldYard }
 import ./outlook { Drying, Outlook }
 import ./season { Season, StackRow }
@@ -56,6 +58,26 @@ pub fn play(season: Season) -> Replay {
     }
   }
 
+  // Each order is put to the book on its own day, and its answer is the date first promised.
+  claim before Book.place(book, order, request) {
+    season.orders.get(order) is some(row)
+      and row.placed.day_number() == book.outlook.today
+      and request == row.request()
+  }
+
+  claim if succeeds {
+    every order, outcome in result.outcomes {
+      was_answered(order, outcome.current?.promised.day_number())
+    }
+  }
+
+  // Nobody is left waiting for a day that has come.
+  claim if succeeds {
+    every outcome in result.outcomes {
+      if outcome.current?.delivery is some(:expected(date)) { date > season.last }
+    }
+  }
+
   // The module starts on the first day, and is given each day's weather in turn.
   claim Legacy.open.calls.size <= 1
   claim before Legacy.open(today) { today == season.first }
@@ -101,6 +123,11 @@ pub fn play(season: Season) -> Replay {
     invariant Legacy.advance.calls.size == at
       and Legacy.build.calls.size == yards.ledger.book.stacks.size
     invariant has_told_of_stacks(season, season.first.day_number() + at)
+    invariant every order in 0..yards.ledger.requests.size {
+      was_answered(order, first_day(yards.ledger, order))
+    }
+
+    invariant has_nothing_due(yards.ledger, season.first.day_number() + at - 1)
     invariant is_report_of(current_of(yards.outcomes), yards.ledger)
     invariant every order, sent in yards.ledger.sent {
       if sent is some(booking) { went_out_dry(booking, yards.ledger.requests[order]) }
@@ -244,9 +271,16 @@ fn Yards.place_orders(edit self, season: Season) {
   }
 
   claim @today == old @today and only_adds_orders(old @ledger, @ledger)
+  claim every order in old @ledger.requests.size..@ledger.requests.size {
+    was_answered(order, first_day(@ledger, order))
+  }
 
   for order, row in season.orders {
     invariant @today == old @today and only_adds_orders(old @ledger, @ledger)
+    invariant every done in old @ledger.requests.size..@ledger.requests.size {
+      was_answered(done, first_day(@ledger, done))
+    }
+
     invariant @ledger.requests.size <= season.orders.size
     invariant every at, other in season.orders {
       (at < @ledger.requests.size)
