@@ -33,6 +33,15 @@ pub fn Outlook.suits(self, stack: StackId, promise: Promise) -> Bool {
       and @stacks[stack].readings[promised - @today] <= promise.limit.units
   }
 
+  // Wood that's forecast to be dry enough is never turned down.
+  claim if stack < @stacks.size and promise.day is some(promised) {
+    readings = @stacks[stack].readings
+    result
+      or @stacks[stack].species != promise.species
+      or not (0 <= promised - @today < readings.size)
+      or readings[promised - @today] > promise.limit.units
+  }
+
   drying = @stacks.get(stack) else return false
   day = promise.day else return false
   reading = drying.readings.get(day - @today) else return false

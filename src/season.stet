@@ -41,6 +41,11 @@ StackRow is csv.Csv
 OrderRow is csv.Csv
 
 pub fn OrderRow.request(self) -> Request {
+  // The replay's claims are worded with this, so they'd share a slip in it.
+  claim result.species == @species and result.limit == @max_moisture_percent
+  claim result.volume.liters == @liters and result.volume.measure == @measure
+  claim result.wanted == if @wanted is some(date) { date } else { @placed }
+
   Request {
     species: @species,
     volume: Volume { liters: @liters, measure: @measure },
