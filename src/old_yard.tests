@@ -152,6 +152,19 @@ test "an order is promised for when it's dry and wanted, or else refused" {
   expect yard.reserve(2, order_of(1, limit: 5)) is none
 }
 
+test "a loose order takes seven tenths, rounded up to a whole liter" {
+  (loose, stacked): (Liters, Liters) = each((1, 1), (3, 3), (10, 7), (11, 8), (1001, 701))
+  var yard = yard_with([:birch], 18)
+  expect yard.reserve(0, order_of(loose, :loose))?.liters == stacked
+}
+
+test "an order's limit counts to the tenth" {
+  var yard = yard_with([:birch], 20.5)
+  expect yard.reserve(0, order_of(1, limit: 20.5))?.promised == first_of_may
+  expect yard.reserve(1, order_of(1, limit: 20.4))?.promised == first_of_may.plus_days(1)
+  expect yard.deliver() == [0]
+}
+
 test "a due order waits for its own stack, even beside a dry one" {
   var yard = yard_with([:birch], 20.1)
   expect yard.reserve(7, order_of(1000))?.promised == first_of_may.plus_days(1)

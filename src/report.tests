@@ -131,3 +131,18 @@ test "the report has each customer who differs, with just the orders that do" (
     == "Orders that differ from 2026-04-01 to 2026-04-30: {count} of {orders.size}"
   expect paragraphs[1..] == entries
 }
+
+test "what's left to sell has each stack's own name and species, unless it's sold out" {
+  rows = "A,birch,2026-04-01,9,20,\nB,alder,2026-04-01,9,20,\nC,birch,2026-04-01,9,20,"
+  season = Season.read(
+    samples.weather_by_month([samples.april]),
+    samples.stacks_header + rows,
+    samples.orders_header,
+  )
+  expect unreserved(season, Replay { outcomes: [], unreserved: [0, 1, 9], journal: [] }) == """
+    Left to sell:
+      B: 1 l of alder stacked, or 1 l loose
+      C: 9 l of birch stacked, or 13 l loose
+
+    """
+}
