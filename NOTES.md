@@ -1,6 +1,11 @@
 # Notes
 
 ## Open questions
+- **May a new order take the stack that's set aside for someone else?** Today it may, if free wood
+  won't do and the other order can move to a stack that's forecast to be dry on its date. If rain then
+  slows that stack, the moved order is late, though its first stack would have kept the date. That
+  delay counts as the weather's, so rule 3 is judged by the forecast on the day of the new order.
+  Never moving anyone would be safer for them, but would delay or refuse more new orders.
 - **How much stacked wood is a loose load?** SPEC.md gives no ratio. Three loose liters count as two
   stacked ones, for both species and any length of log.
 - **Who waits when the weather leaves too little dry wood?** A promise that its own wood can still

@@ -110,6 +110,20 @@ test "wood that's wet on the day isn't released, and stays set aside" {
   expect book.release(0) == [Lot { stack: 0, liters: 1000 }]
 }
 
+// This is the first open question in NOTES.md.
+test "an order that was moved for a new one bears the weather of its new stack" {
+  has_new_order = each(false, true)
+  var book = book_of([[200, 200, 200], [300, 200, 200]])
+  expect book.place(0, birch(1000, wanted: 1)) == 1
+  if has_new_order {
+    expect book.place(1, birch(1000)) == 0 and book.release(1) is not none
+  }
+
+  expect book.day_of(0) == 1
+  book.review(birch_outlook(1, [[200, 200], [210, 200]]))
+  expect book.day_of(0) == if has_new_order { 2 } else { 1 }
+}
+
 test "the oldest order gets the spare dry wood" {
   var book = book_of([[300, 200], [300, 200], [300, 200]])
   expect book.place(0, birch(1000)) == 1 and book.place(1, birch(1000)) == 1
