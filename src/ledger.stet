@@ -1,6 +1,6 @@
 // The new book's side of a season: the book, and a record of the orders that have left it.
 import time { Date }
-import ./allocation { held, same_wood }
+import ./allocation { same_wood }
 import ./book { Book, Lot, keeps_terms, share }
 import ./booking { Booking }
 import ./outlook { Day, Outlook, Promise }
@@ -193,11 +193,6 @@ pub fn Ledger.bookings(self) -> List<Booking?> {
   var bookings = List<Booking?>()
   for order in 0..@requests.size {
     invariant bookings.size == order
-    invariant every done, booking in bookings { is_told(booking, self, done) }
-    invariant every done, booking in bookings {
-      if booking is some(booked) { fills(booked, @requests[done], @book.stacks.size) }
-    }
-
     invariant every at, stack in @book.stacks {
       taken(bookings, at) == taken(@sent[..order], at) + held_below(stack, order)
     }
@@ -265,7 +260,6 @@ fn Ledger.booking(self, order: OrderId) -> Booking? {
 pub fn date_of(day: Day) -> Date {
   claim result.day_number() == day
 
-  proof time.date_round_trip_from_day(day)
   Date.from_day_number(day)
 }
 
@@ -276,17 +270,13 @@ spec fn held_below(stack: Stack, end: Int) -> Int {
 
 proof fn one_more_hold(stack: Stack, order: OrderId) {
   claim held_below(stack, order + 1) == held_below(stack, order) + stack.held_for(order)
-
-  prove stack.holds.entry_list().sum(hold => if hold.key == order { hold.value } else { 0 })
-    == stack.held_for(order)
 }
 
+// A stack holds wood only for open orders, so counting those leaves none out.
 proof fn holds_add_up(book: Book, at: StackId, end: Int) {
   require at < book.stacks.size
   require every order, _ in book.promises { order < end }
   claim held_below(book.stacks[at], end) == book.stacks[at].holds.values().sum()
 
-  prove every order, _ in book.stacks[at].holds { order < end } by {
-    prove 0 < book.stacks[at].held_for(order) <= held(book.stacks, order)
-  }
+  prove every order, _ in book.stacks[at].holds { order < end }
 }

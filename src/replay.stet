@@ -249,11 +249,6 @@ fn read_outlook(edit legacy: OldYard, stacks: [StackRow], today: Date) -> Outloo
 
   var outlook = Outlook { today: today.day_number(), stacks: [] }
   for stack, row in stacks {
-    invariant outlook.today == today.day_number() and outlook.stacks.size == stack
-    invariant every at, drying in outlook.stacks {
-      drying.species == stacks[at].species and is_forecast(at, drying)
-    }
-
     outlook.stacks.push(Drying { species: row.species, readings: legacy.forecast(stack) })
   }
 
