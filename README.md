@@ -41,20 +41,46 @@ other numbers have at most one decimal place.
 [NOTES.md](NOTES.md) has the finer rules and the open questions.
 
 ## What's proved
-These hold for the new book, whatever moisture Python reports:
-- No stack is promised for more liters than it has left.
-- Wood is released only if it's the order's species, and that day's reported moisture meets its limit.
-- Placing an order changes nobody else's date. They may be moved to other stacks, but only to ones
-  that are forecast to be dry enough on their date.
-- An accepted order always has all of its wood set aside, and is released whole.
-- When the forecast changes, a date that the order's own wood can still keep isn't pushed back.
+These hold for the new book, whatever moisture Python reports. They run from the rows that were read
+to the replay's result, and stop short of the printed text.
+- No stack is promised for more liters than it has left. When the season ends, each liter of a stack
+  is in one customer's order or is left to sell.
+- Wood is released only if it's the order's species, and the moisture that Python gave for that stack
+  on that day meets the order's limit.
+- Placing an order changes nobody else's date. An order with a date may be moved to other stacks, but
+  only to ones that are forecast to be dry enough on that date.
+- An accepted order always has all of its wood set aside, and is released whole. A release takes
+  nothing else from any stack.
+- Every order is put to the book on the day that it's placed, and the book's answer is the date
+  that's recorded as promised. No order goes out before that date, or before it's wanted, and none
+  ends the season expected on a day that has come.
+- When the book is given a new forecast, a date that the order's own wood can still keep isn't pushed
+  back.
 - A loose order is rounded up to a whole stacked liter, and loose stock is rounded down.
+
+Of the comparison:
+- The Python module is given each day's weather in turn, and each stack and roof on its own day, as
+  the rows have them. So is any order that it's asked to reserve.
+- Given what the replay recorded for both books, the list of customers has every one whose dates or
+  stacks differ, and nobody else. Each order that differs is on it once, under its own customer.
 
 ## What's only tested
 - That an order gets the earliest day possible, is refused only if there's none, and that the search
-  ends. Generated yards are compared with a brute-force answer.
-- Reading the files, handing the book the right stacks and moisture each day, and finding and
-  printing the differences.
-- All of the Python. Each value that it returns is checked against its type as the program runs.
+  ends. A book that refused everyone would pass the proofs. Generated yards are compared with a
+  brute-force answer.
+- That wood which is still waiting with no date is of the order's species.
+- Turning the files' text into rows. That the rows are then sorted, and fall on the season's days, is
+  proved.
+- The printed text: the list of customers, what's left to sell and the journal. The list is read back
+  whole for generated outcomes, and a year of 1,000 orders is checked against its own journal.
+- The old module's promises and deliveries, and the replay's record of them. Generated seasons are
+  compared with a plain model, for every order on every day.
+- The drying model and its glue. Readings and forecasts are compared exactly with a second statement of
+  the model, src/drying_model.tests, and with a few figures worked by hand. That shows when the model
+  changes, but not that it's true of real wood.
 - Speed. An oversold, wet year takes about 10 s with 100 stacks and 1,000 orders, and about 45 s with
   twice as many of each.
+
+## What's checked as it runs
+Each value that Python returns is checked against its type, so a reading is always from 0 to 100%.
+The proofs are about runs that finish, and don't rule out a panic.
