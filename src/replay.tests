@@ -36,6 +36,18 @@ test "after a wet month, the module waits for its stack and the new book uses th
   expect replay.unreserved == [5000, 2000]
 }
 
+test "an order that no day suits keeps its own wood, even beside dry wood of another species" {
+  season = season_of(
+    [wet],
+    "A,alder,2026-04-01,1000,5,2026-04-01\nB,birch,2026-04-01,1000,10,",
+    "Mari,2026-04-01,birch,600,stacked,11,2026-04-10",
+  )
+  replay = play(season)
+  (legacy, current) = both(replay.outcomes[0])
+  expect current == legacy and current.delivery == :undated
+  expect current.lots == [Lot { stack: 1, liters: 600 }] and replay.unreserved == [1000, 400]
+}
+
 test "a stack can be built, covered and sold in one day" {
   season = season_of(
     [april],
