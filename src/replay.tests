@@ -36,6 +36,21 @@ test "after a wet month, the module waits for its stack and the new book uses th
   expect replay.unreserved == [5000, 2000]
 }
 
+// With no wanted date, Jaan could use the shed's wood at once. With one, only after the rain.
+test "a later order doesn't cost an earlier customer her dry wood, and so her date" {
+  wanted = each("", "2026-07-15")
+  season = season_of(
+    [april, may, june, wet, wet, september],
+    "Shed,birch,2026-04-01,5000,18,2026-04-01\nOpen,birch,2026-04-01,5000,45,",
+    """
+      Mari,2026-04-02,birch,5000,stacked,20,2026-09-01
+      Jaan,2026-04-03,birch,5000,stacked,20,{wanted}
+      """,
+  )
+  (_, mari) = both(play(season).outcomes[0])
+  expect "{mari.promised}" == "2026-09-01" and mari.delivery == :made(mari.promised)
+}
+
 test "an order that no day suits keeps its own wood, even beside dry wood of another species" {
   season = season_of(
     [wet],
