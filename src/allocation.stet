@@ -45,6 +45,15 @@ pub spec fn harms_no_other(
     }
 }
 
+// Whether each order that's older than this one has just the wood that it had, in the same stacks.
+pub spec fn moves_no_older(before: [Stack], after: [Stack], order: Int) -> Bool {
+  after.size == before.size and every at in 0..after.size {
+    every older: OrderId {
+      if older < order { after[at].held_for(older) == before[at].held_for(older) }
+    }
+  }
+}
+
 // There isn't enough wood. The search drew all that it could from the stacks that it reached, so
 // another day can only do better if one of the rest suits it.
 pub data Shortage { unreached: List<StackId> }
@@ -65,6 +74,9 @@ pub fn allocate(
       and harms_no_other(old stacks, result, promises, outlook, order)
       and same_wood(old stacks, result)
   }
+
+  // Any other stack could turn out wetter than its forecast, so an older order is never moved.
+  claim if succeeds { moves_no_older(old stacks, result, order) }
 
   // An order whose own wood will do needs nothing more.
   claim if held(old stacks, order) == promise.liters

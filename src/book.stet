@@ -1,5 +1,7 @@
 // The new order book, which takes over from the Python module's reservations.
-import ./allocation { Promises, allocate, harms_no_other, held, is_backed, same_wood }
+import ./allocation {
+  Promises, allocate, harms_no_other, held, is_backed, moves_no_older, same_wood,
+}
 import ./outlook { Day, Outlook, Promise }
 import ./stack { OrderId, Stack, StackId }
 import ./wood { Liters, Request }
@@ -47,13 +49,15 @@ pub fn Book.add_stack(edit self, liters: Liters) {
 
 // Promises a new order the earliest day that it can have, or refuses it and returns none.
 pub fn Book.place(edit self, order: OrderId, request: Request) -> Day? {
-  require not @promises.has(order)
+  require @promises.all((other, _) => other < order)
 
   // A new order never pushes back a date already promised to someone else.
   claim every other: OrderId {
     if other != order { @promises.get(other) == (old @promises).get(other) }
   }
 
+  // Nor does it touch the wood that their date depends on.
+  claim moves_no_older(old @stacks, @stacks, order)
   claim identical(@outlook, old @outlook) and same_wood(old @stacks, @stacks)
 
   claim if result is none { identical(self, old self) }
@@ -90,6 +94,13 @@ pub fn Book.review(edit self, take outlook: Outlook) {
   // A promise that its own wood can still keep is never broken to help another.
   claim keeps_days(old @stacks, old @promises, @stacks, @promises, @outlook)
 
+  // While the oldest orders are on time, no newer order's trouble costs them their wood.
+  claim every newer: Int {
+    if older_are_on_time(old @stacks, old @promises, @outlook, newer) {
+      moves_no_older(old @stacks, @stacks, newer)
+    }
+  }
+
   // An order that moves may free wood for an older one, so go round until none does. After the
   // first round every promise is backed, so days only get earlier, and this ends.
   while reschedule_all(edit @stacks, edit @promises, outlook) {
@@ -124,6 +135,20 @@ spec fn keeps_days(
         and now.day is some(day)
         and day <= promised
         and is_backed(stacks_after, outlook, order, now)
+    }
+  }
+}
+
+// Whether each order that's older than this one can keep its first day with its own wood.
+spec fn older_are_on_time(
+  stacks: [Stack],
+  promises: Promises,
+  outlook: Outlook,
+  order: Int,
+) -> Bool {
+  every older, promise in promises {
+    if older < order {
+      promise.day == promise.first_day and is_backed(stacks, outlook, older, promise)
     }
   }
 }

@@ -1,7 +1,7 @@
 // Plays a season through the Python module and the new book, a day at a time. Both see the same
 // moisture, which is the module's, but each has its own copy of the wood to sell.
 import time { Date }
-import ./allocation { same_wood }
+import ./allocation { moves_no_older, same_wood }
 import ./book { Book, Lot }
 import ./booking { Booking, Outcome }
 import ./ledger {
@@ -295,10 +295,11 @@ fn Yards.place_orders(edit self, season: Season) {
   }
 }
 
-// A new order never pushes back a date already promised to someone else.
+// A new order never pushes back a date already promised to someone else, or moves their wood.
 spec fn only_adds_orders(before: Ledger, after: Ledger) -> Bool {
   identical(after.book.outlook, before.book.outlook)
     and same_wood(before.book.stacks, after.book.stacks)
+    and moves_no_older(before.book.stacks, after.book.stacks, before.requests.size)
     and before.requests.is_prefix_of(after.requests)
     and (every order, sent in after.sent { sent == (before.sent.get(order) else none) })
     and every order in 0..before.requests.size {

@@ -1,6 +1,7 @@
 // One stack's account of its wood, in stacked liters.
 import ./wood { Liters }
 
+// Orders are numbered as they're placed, so an older one has a lower number.
 pub type OrderId = Size
 pub type StackId = Size
 
