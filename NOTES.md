@@ -1,11 +1,10 @@
 # Notes
 
 ## Open questions
-- **May a new order take the stack that's set aside for someone else?** Today it may, if free wood
-  won't do and the other order can move to a stack that's forecast to be dry on its date. If rain then
-  slows that stack, the moved order is late, though its first stack would have kept the date. That
-  delay counts as the weather's, so rule 3 is judged by the forecast on the day of the new order.
-  Never moving anyone would be safer for them, but would delay or refuse more new orders.
+- **May a delayed order take the stack that's set aside for someone else?** Only from a newer order,
+  which moves to a stack that's forecast to be dry on its date. If rain then slows that stack, the newer
+  order is late, though its first stack would have kept the date. Never moving anyone would be safer for
+  it, but would leave more orders late.
 - **How much stacked wood is a loose load?** SPEC.md gives no ratio. Three loose liters count as two
   stacked ones, for both species and any length of log.
 - **Who waits when the weather leaves too little dry wood?** A promise that its own wood can still
@@ -17,7 +16,8 @@
 ## Rules that must always hold
 1. No stack is promised for more whole liters than it holds.
 2. Wood is released only when its modeled moisture meets the order's limit.
-3. A new order never pushes back a date already promised to someone else.
+3. A new order never pushes back a date already promised to someone else. So no order is moved to other
+   stacks for the sake of a newer one.
 4. An accepted order always has all of its wood set aside, and gets all of it, of the right species.
 5. Converting between loose and stacked volume never shorts a customer or overstates the stock.
 6. Every customer whose delivery dates or stacks differ is listed, and nobody else.
@@ -34,9 +34,10 @@
 - An order that can't be promised a day from the stacks already built is refused, and isn't tried again.
 - An order goes out whole, on one day, and never before the date that it was first promised.
 - Among suitable stacks, an order takes the oldest that has room for all that it needs, or else is
-  split from the oldest on. Others are moved only when free wood won't do.
+  split from the oldest on. Newer orders are moved only when free wood won't do.
 - Open orders are reviewed oldest first. A delayed one comes forward again when it can. One that no
-  day suits keeps its wood, and waits with no date.
+  day suits waits with no date. Its wood stays set aside, but an older order may swap that for any
+  other of the same species.
 - An order differs if only one book accepts it, or in the date first promised, the date delivered (or
   still expected when the season ends), or the set of stacks. Liters alone don't count.
 - Names of customers and stacks are compared without regard to case. Two stacks can't share a name.

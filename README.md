@@ -47,8 +47,9 @@ to the replay's result, and stop short of the printed text.
   is in one customer's order or is left to sell.
 - Wood is released only if it's the order's species, and the moisture that Python gave for that stack
   on that day meets the order's limit.
-- Placing an order changes nobody else's date. An order with a date may be moved to other stacks, but
-  only to ones that are forecast to be dry enough on that date.
+- Placing an order changes nobody else's date or stacks.
+- An order keeps its stacks for as long as it and all older orders can be on time from their own. If one
+  with a date is moved, it's to stacks that are forecast to be dry enough on that date.
 - An accepted order always has all of its wood set aside, and is released whole. A release takes
   nothing else from any stack.
 - Every order is put to the book on the day that it's placed, and the book's answer is the date
@@ -78,7 +79,7 @@ Of the comparison:
 - The drying model and its glue. Readings and forecasts are compared exactly with a second statement of
   the model, src/drying_model.tests, and with a few figures worked by hand. That shows when the model
   changes, but not that it's true of real wood.
-- Speed. An oversold, wet year takes about 10 s with 100 stacks and 1,000 orders, and about 45 s with
+- Speed. An oversold, wet year takes about 6 s with 100 stacks and 1,000 orders, and about 22 s with
   twice as many of each.
 
 ## What's checked as it runs

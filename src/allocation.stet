@@ -1,7 +1,7 @@
-// Finds an order's wood for a given day, moving other orders between stacks to make room.
+// Finds an order's wood for a given day, moving newer orders between stacks to make room.
 //
 // This is a maximum flow, found by shortest augmenting paths. So if there's any way to serve the
-// order and leave the others their days, it's found.
+// order, and leave the older ones their wood and the newer ones their days, it's found.
 import ./outlook { Outlook, Promise }
 import ./stack { OrderId, Stack, StackId }
 import ./wood { Liters }
@@ -90,14 +90,14 @@ pub fn allocate(
     invariant held(stacks, order) + missing == promise.liters
     invariant is_backed(stacks, outlook, order, promise)
     invariant harms_no_other(old stacks, stacks, promises, outlook, order)
-    invariant same_wood(old stacks, stacks)
+    invariant same_wood(old stacks, stacks) and moves_no_older(old stacks, stacks, order)
 
     chain = find_chain(stacks, promises, outlook, order, promise, missing)
     for move in chain.moves {
       invariant held(stacks, order) + missing == promise.liters
       invariant is_backed(stacks, outlook, order, promise)
       invariant harms_no_other(old stacks, stacks, promises, outlook, order)
-      invariant same_wood(old stacks, stacks)
+      invariant same_wood(old stacks, stacks) and moves_no_older(old stacks, stacks, order)
 
       apply(edit stacks, move, chain.liters)
     }
@@ -139,11 +139,18 @@ data Move { order: OrderId, from: StackId, to: StackId }
 // Making the moves in turn frees this many liters in `stack`.
 data Chain { moves: List<Move>, stack: StackId, liters: Liters }
 
-// Whether a move takes some other order to a stack that suits it.
+// Whether a move takes a newer order to a stack that suits it, if it has a day to keep.
 spec fn is_fair(move: Move, promises: Promises, outlook: Outlook, order: OrderId) -> Bool {
-  move.order != order
+  move.order > order
     and promises.get(move.order) is some(promise)
-    and outlook.suits(move.to, promise)
+    and (promise.day is none or outlook.suits(move.to, promise))
+}
+
+// An order with no day can wait on any stack of its species. If it stayed put, it could hold up an
+// older order that has the very wood that it needs.
+fn can_move_to(stack: StackId, promise: Promise, outlook: Outlook) -> Bool {
+  if promise.day is none { return outlook.stacks.get(stack)?.species == promise.species }
+  outlook.suits(stack, promise)
 }
 
 // Finds some wood for the order by moving as few others as it can. Of the stacks that need no move,
@@ -197,9 +204,9 @@ fn find_chain(
           and every move in queued.moves { is_fair(move, promises, outlook, order) }
       }
 
-      if other == order { continue }
+      if other <= order { continue }
       theirs = promises.get(other) else panic("all wood is held for a promise")
-      reached = unreached.filter(to => outlook.suits(to, theirs))
+      reached = unreached.filter(to => can_move_to(to, theirs, outlook))
       if reached.is_empty() { continue }
       unreached.retain(to => not reached.has(to))
       for to in reached {

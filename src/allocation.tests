@@ -1,6 +1,6 @@
 import ./outlook { Drying }
 
-// A yard in which each order has its own set of stacks that suit it. Order n is promised for day n.
+// A yard in which each order has its own day, and its own set of stacks that suit it.
 type Puzzle { stacks: List<Stack>, outlook: Outlook, promises: Promises = Map() }
 
 fn Puzzle.new(sizes: [Liters]) -> Puzzle {
@@ -10,20 +10,24 @@ fn Puzzle.new(sizes: [Liters]) -> Puzzle {
   }
 }
 
+// Each order counts as older than those that were served before it, so it may move any of them.
+fn order_for(day: Int) -> OrderId { 99 - day }
+
 fn Puzzle.order(edit self, liters: Liters, suitable: [Int]) -> Bool {
-  order = @outlook.end()
+  day = @outlook.end()
+  order = order_for(day)
   for at, edit drying in @outlook.stacks {
     drying.readings.push(if suitable.has(at) { 200 } else { 201 })
   }
 
-  promise = Promise { species: :birch, limit: 20, liters, first_day: order, day: order }
+  promise = Promise { species: :birch, limit: 20, liters, first_day: day, day }
   @stacks = allocate(@stacks, @promises, @outlook, order, promise) catch _ { return false }
   @promises[order] = promise
   true
 }
 
-fn Puzzle.shares(self, order: OrderId) -> List<Liters> {
-  @stacks.map(stack => stack.held_for(order))
+fn Puzzle.shares(self, day: Int) -> List<Liters> {
+  @stacks.map(stack => stack.held_for(order_for(day)))
 }
 
 test "an order is split only when no one stack has room" {
@@ -33,7 +37,7 @@ test "an order is split only when no one stack has room" {
   expect not puzzle.order(7, [0, 1, 2])
 }
 
-test "others are moved along a chain, and only as far as is needed" {
+test "newer orders are moved along a chain, and only as far as is needed" {
   var puzzle = Puzzle.new([10, 10, 10])
   expect puzzle.order(10, [0, 1]) and puzzle.order(10, [1, 2])
   expect puzzle.order(4, [0])

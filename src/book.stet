@@ -47,7 +47,7 @@ pub fn Book.add_stack(edit self, liters: Liters) {
   @stacks.push(Stack.new(liters))
 }
 
-// Promises a new order the earliest day that it can have, or refuses it and returns none.
+// Promises a new order the earliest day that free wood allows, or refuses it and returns none.
 pub fn Book.place(edit self, order: OrderId, request: Request) -> Day? {
   require @promises.all((other, _) => other < order)
 
@@ -86,7 +86,7 @@ pub fn Book.place(edit self, order: OrderId, request: Request) -> Day? {
 }
 
 // Takes in a new day's outlook. Each order gets the earliest day that it can have, from the one
-// that it was first promised. If there's none, it keeps its wood and waits.
+// that it was first promised. If there's none, it waits with wood still set aside.
 pub fn Book.review(edit self, take outlook: Outlook) {
   claim identical(@outlook, old outlook) and same_wood(old @stacks, @stacks)
   claim keeps_terms(old @promises, @promises)
@@ -95,11 +95,7 @@ pub fn Book.review(edit self, take outlook: Outlook) {
   claim keeps_days(old @stacks, old @promises, @stacks, @promises, @outlook)
 
   // While the oldest orders are on time, no newer order's trouble costs them their wood.
-  claim every newer: Int {
-    if older_are_on_time(old @stacks, old @promises, @outlook, newer) {
-      moves_no_older(old @stacks, @stacks, newer)
-    }
-  }
+  claim keeps_oldest(old @stacks, old @promises, @stacks, @promises, @outlook)
 
   // An order that moves may free wood for an older one, so go round until none does. After the
   // first round every promise is backed, so days only get earlier, and this ends.
@@ -107,6 +103,7 @@ pub fn Book.review(edit self, take outlook: Outlook) {
     invariant is_whole(@stacks, @promises) and same_wood(old @stacks, @stacks)
     invariant keeps_terms(old @promises, @promises)
     invariant keeps_days(old @stacks, old @promises, @stacks, @promises, outlook)
+    invariant keeps_oldest(old @stacks, old @promises, @stacks, @promises, outlook)
   }
 
   @outlook = outlook
@@ -139,6 +136,22 @@ spec fn keeps_days(
   }
 }
 
+// Whether the oldest orders, as far as they were all on time, still are and haven't been moved.
+spec fn keeps_oldest(
+  stacks_before: [Stack],
+  before: Promises,
+  stacks_after: [Stack],
+  after: Promises,
+  outlook: Outlook,
+) -> Bool {
+  every order: Int {
+    if older_are_on_time(stacks_before, before, outlook, order) {
+      older_are_on_time(stacks_after, after, outlook, order)
+        and moves_no_older(stacks_before, stacks_after, order)
+    }
+  }
+}
+
 // Whether each order that's older than this one can keep its first day with its own wood.
 spec fn older_are_on_time(
   stacks: [Stack],
@@ -159,6 +172,7 @@ fn reschedule_all(edit stacks: List<Stack>, edit promises: Promises, outlook: Ou
   claim is_whole(stacks, promises) and same_wood(old stacks, stacks)
   claim keeps_terms(old promises, promises)
   claim keeps_days(old stacks, old promises, stacks, promises, outlook)
+  claim keeps_oldest(old stacks, old promises, stacks, promises, outlook)
   claim every order, promise in promises {
     if promise.day is not none { is_backed(stacks, outlook, order, promise) }
   }
@@ -169,6 +183,7 @@ fn reschedule_all(edit stacks: List<Stack>, edit promises: Promises, outlook: Ou
     invariant is_whole(stacks, promises) and same_wood(old stacks, stacks)
     invariant keeps_terms(old promises, promises)
     invariant keeps_days(old stacks, old promises, stacks, promises, outlook)
+    invariant keeps_oldest(old stacks, old promises, stacks, promises, outlook)
     invariant every done in orders[..at] {
       if promises.get(done) is some(promise) and promise.day is not none {
         is_backed(stacks, outlook, done, promise)
@@ -188,7 +203,7 @@ fn reschedule_all(edit stacks: List<Stack>, edit promises: Promises, outlook: Ou
 
 // Most orders on most days need no search.
 fn is_on_time(stacks: [Stack], outlook: Outlook, order: OrderId, promise: Promise) -> Bool {
-  claim if result { is_backed(stacks, outlook, order, promise) }
+  claim result == (promise.day == promise.first_day and is_backed(stacks, outlook, order, promise))
 
   if promise.day != promise.first_day { return false }
   for at, stack in stacks {
@@ -216,7 +231,7 @@ fn schedule(
   }
 
   claim harms_no_other(old stacks, stacks, promises, outlook, order)
-  claim same_wood(old stacks, stacks)
+  claim same_wood(old stacks, stacks) and moves_no_older(old stacks, stacks, order)
 
   spec is_safe =
     0 < promise.liters == held(old stacks, order) and is_backed(old stacks, outlook, order, promise)

@@ -27,7 +27,7 @@ test "an order gets the first day on which it's wanted and there's enough dry wo
   var book = book_of([[300, 200, 190, 180], [300, 250, 200, 190]])
   expect book.place(0, birch(100, wanted: 3)) == 3
   expect book.place(1, birch(1001)) == 2
-  expect book.place(2, birch(899)) == 1
+  expect book.place(2, birch(899)) == 2
   expect book.place(3, birch(1)) is none
 }
 
@@ -54,11 +54,11 @@ test "a stack fills half as much again in loose orders" {
     == 0
 }
 
-test "a new order may change another's stack, but waits rather than change its day" {
+test "a new order waits rather than change another's stack or day" {
   var book = book_of([[200, 200, 200], [300, 200, 200]])
   expect book.place(0, birch(1000, wanted: 1)) == 1
-  expect book.place(1, birch(1000)) == 0
-  expect book.lots(0) == [Lot { stack: 1, liters: 1000 }]
+  expect book.place(1, birch(1000)) == 1
+  expect book.lots(0) == [Lot { stack: 0, liters: 1000 }]
 
   book = book_of([[200, 200, 200], [300, 300, 200]])
   expect book.place(0, birch(1000, wanted: 1)) == 1
@@ -110,18 +110,30 @@ test "wood that's wet on the day isn't released, and stays set aside" {
   expect book.release(0) == [Lot { stack: 0, liters: 1000 }]
 }
 
-// This is the first open question in NOTES.md.
-test "an order that was moved for a new one bears the weather of its new stack" {
+test "rain on the stack that was free delays the new order, and not the older one" {
   has_new_order = each(false, true)
   var book = book_of([[200, 200, 200], [300, 200, 200]])
   expect book.place(0, birch(1000, wanted: 1)) == 1
-  if has_new_order {
-    expect book.place(1, birch(1000)) == 0 and book.release(1) is not none
-  }
+  if has_new_order { expect book.place(1, birch(1000)) == 1 }
 
-  expect book.day_of(0) == 1
   book.review(birch_outlook(1, [[200, 200], [210, 200]]))
-  expect book.day_of(0) == if has_new_order { 2 } else { 1 }
+  expect book.day_of(0) == 1
+  if has_new_order { expect book.day_of(1) == 2 }
+}
+
+test "to keep its day, an order swaps stacks with a newer one, but not with an older one" {
+  after_rain = birch_outlook(1, [[210, 200], [200, 200]])
+  var book = book_of([[300, 200, 200], [300, 200, 200]])
+  expect book.place(0, birch(1000)) == 1 and book.place(1, birch(1000, wanted: 2)) == 2
+  book.review(after_rain)
+  expect book.day_of(0) == 1 and book.day_of(1) == 2
+  expect book.lots(1) == [Lot { stack: 0, liters: 1000 }]
+
+  book = book_of([[300, 200, 210], [300, 200, 200]])
+  expect book.place(0, birch(1000, wanted: 2)) == 2 and book.place(1, birch(1000)) == 1
+  book.review(after_rain)
+  expect book.day_of(0) == 2 and book.day_of(1) == 2
+  expect book.lots(0) == [Lot { stack: 1, liters: 1000 }]
 }
 
 test "the oldest order gets the spare dry wood" {
@@ -139,6 +151,20 @@ test "an older order keeps its day on wood that a later one gives up" {
   expect book.day_of(0) == 1 and book.day_of(1) == 2
 }
 
+test "an order with no day gives way to an older one, and waits on wood of its own species" {
+  var outlook = birch_outlook(0, [[300, 300], [300, 200], [300, 180]])
+  outlook.stacks[0].species = :alder
+  var book = Book.new(outlook)
+  for _ in 0..3 { book.add_stack(1000) }
+  expect book.place(0, birch(1000)) == 1 and book.place(1, birch(1000, limit: 18)) == 1
+
+  outlook = birch_outlook(1, [[300], [210], [190]])
+  outlook.stacks[0].species = :alder
+  book.review(outlook)
+  expect book.day_of(0) == 1 and book.day_of(1) is none
+  expect book.lots(1) == [Lot { stack: 1, liters: 1000 }]
+}
+
 // With only a few values, orders often compete for the same wood.
 type Tenths = u16 where 199 <= it <= 202
 type Loads = Int where 1 <= it <= 4
@@ -146,21 +172,24 @@ type Ahead = Int where 0 <= it <= 3
 data Wish { loads: Loads, limit: Tenths, wanted: Ahead }
 data Morning { readings: [[Tenths; 4]; 3], wishes: [Wish; 2] }
 
-// Whether these promises can all be kept, by Hall's theorem. One with no day keeps what it holds.
-fn can_keep(book: Book, promises: Promises) -> Bool {
+// Whether these promises can all be kept, by Hall's theorem. One that's older than `served` keeps
+// what it holds, and a newer one with no day can wait on any stack.
+fn can_keep(book: Book, promises: Promises, served: OrderId) -> Bool {
   for set in 0..8 {
     inside = [0, 1, 2].filter(at => (set >> at) % 2 == 1)
     var room = inside.sum(at => book.stacks[at].built - book.stacks[at].sold)
     for order, promise in promises {
-      if promise.day is some(day) {
+      if order < served {
+        room -= inside.sum(at => book.stacks[at].held_for(order))
+      } else if promise.day is some(day) {
         needs_set = [0, 1, 2].all(at => {
           inside.has(at)
             or book.outlook.stacks[at].readings[day - book.outlook.today] > promise.limit.units
         })
 
         if needs_set { room -= promise.liters }
-      } else {
-        room -= inside.sum(at => book.stacks[at].held_for(order))
+      } else if inside.size == 3 {
+        room -= promise.liters
       }
     }
 
@@ -174,7 +203,7 @@ fn earliest_day(book: Book, order: OrderId, promise: Promise) -> Day? {
   var promises = copy book.promises
   for day in max(book.outlook.today, promise.first_day)..book.outlook.today + 4 {
     promises[order] = Promise { ..promise, day }
-    if can_keep(book, promises) { return day }
+    if can_keep(book, promises, order) { return day }
   }
 
   none
