@@ -67,6 +67,18 @@ test "a file with the wrong columns is refused, even if it has no rows" {
   ) fails BadInput { input: :stacks, message: "line 1: there's no column named stack" }
 }
 
+test "spaces around a column's name are ignored, as they are around a cell" {
+  weather = weather_header + two_days
+  stacks = stacks_header + "A,birch,2026-05-01,1,45,"
+  orders = orders_header + "Mari,2026-05-01,birch,1,loose,20,"
+  comma = each(", ", " ,\t")
+  expect Season.read(
+    weather.replace(",", comma),
+    stacks.replace(",", comma),
+    orders.replace(",", comma),
+  ) == Season.read(weather, stacks, orders)
+}
+
 test "a damaged file is read or refused, and doesn't panic" (position: u8, byte: u8) {
   var row = copy "\"Mari\",2026-05-01,birch,1000,loose,20.5,2026-10-01\n".bytes
   row[Int(position) % row.size] = byte
