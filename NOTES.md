@@ -40,5 +40,6 @@
   other of the same species.
 - An order differs if only one book accepts it, or in the date first promised, the date delivered (or
   still expected when the season ends), or the set of stacks. Liters alone don't count.
+- Spaces around a cell or a column's name are ignored.
 - Names of customers and stacks are compared without regard to case. Two stacks can't share a name.
 - Dates are in the years 1 to 9997, so that the forecast fits Python's calendar.

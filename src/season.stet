@@ -150,6 +150,7 @@ fn read_rows<T: csv.Csv + Owned>(input: Input, text: Str) -> List<(Int, T)> {
   var rows = List<(Int, T)>()
   {
     var reader = csv.named_reader(text, ',')
+    reader.rename_columns(name => name.trim())
 
     // Decoding would miss this in a file with no rows, such as the wrong file.
     for column in csv.column_names<T>() {
