@@ -48,16 +48,20 @@ to the replay's result, and stop short of the printed text.
 - Wood is released only if it's the order's species, and the moisture that Python gave for that stack
   on that day meets the order's limit.
 - Placing an order changes nobody else's date or stacks.
-- An order keeps its stacks for as long as it and all older orders can be on time from their own. If one
-  with a date is moved, it's to stacks that are forecast to be dry enough on that date.
 - An accepted order always has all of its wood set aside, and is released whole. A release takes
   nothing else from any stack.
 - Every order is put to the book on the day that it's placed, and the book's answer is the date
   that's recorded as promised. No order goes out before that date, or before it's wanted, and none
   ends the season expected on a day that has come.
-- When the book is given a new forecast, a date that the order's own wood can still keep isn't pushed
-  back.
 - A loose order is rounded up to a whole stacked liter, and loose stock is rounded down.
+
+Each time that the book is given a new forecast:
+- An order's date isn't pushed back if its own wood can still keep it.
+- An order with a date is on stacks that are forecast to be dry enough on that date.
+- An order keeps its stacks if it and all older orders are still on time with the wood that they have.
+
+That doesn't guarantee a date. Rain can still slow an order's stack, including one that it was moved to
+for an older order, and a later order may by then have taken the spare dry wood.
 
 Of the comparison:
 - The Python module is given each day's weather in turn, and each stack and roof on its own day, as
@@ -66,9 +70,9 @@ Of the comparison:
   stacks differ, and nobody else. Each order that differs is on it once, under its own customer.
 
 ## What's only tested
-- That an order gets the earliest day possible, is refused only if there's none, and that the search
-  ends. A book that refused everyone would pass the proofs. Generated yards are compared with a
-  brute-force answer.
+- That an order gets the earliest day that's possible without moving an older one, is refused only if
+  there's none, and that the search ends. A book that refused everyone would pass the proofs. Generated
+  yards are compared with a brute-force answer.
 - That wood which is still waiting with no date is of the order's species.
 - Turning the files' text into rows. That the rows are then sorted, and fall on the season's days, is
   proved.
