@@ -11,7 +11,8 @@
   keep is never broken to help another, even an older one. So an order may take spare wood today
   that would have rescued an older order from next month's rain. That delay counts as the weather's.
 - **Are the drying rates right?** They and the normal Estonian weather in legacy/yard.py are
-  plausible figures, not measured ones.
+  plausible figures, not measured ones. Rain pulls an open stack toward 45%, so it dries wood that's
+  wetter than that.
 
 ## Rules that must always hold
 1. No stack is promised for more whole liters than it holds.
