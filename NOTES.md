@@ -1,46 +1,59 @@
 # Notes
 
 ## Open questions
-- **May a delayed order take the stack that's set aside for someone else?** Only from a newer order,
-  which moves to a stack that's forecast to be dry on its date. If rain then slows that stack, the newer
-  order is late, though its first stack would have kept the date. Never moving anyone would be safer for
-  it, but would leave more orders late.
-- **How much stacked wood is a loose load?** SPEC.md gives no ratio. Three loose liters count as two
-  stacked ones, for both species and any length of log.
-- **Who waits when the weather leaves too little dry wood?** A promise that its own wood can still
-  keep is never broken to help another, even an older one. So an order may take spare wood today
-  that would have rescued an older order from next month's rain. That delay counts as the weather's.
-- **Are the drying rates right?** They and the normal Estonian weather in legacy/yard.py are
-  plausible figures, not measured ones. Rain pulls an open stack toward 45%, so it dries wood that's
-  wetter than that.
+None.
 
 ## Rules that must always hold
 1. No stack is promised for more whole liters than it holds.
 2. Wood is released only when its modeled moisture meets the order's limit.
 3. A new order never pushes back a date already promised to someone else. So no order is moved to other
    stacks for the sake of a newer one.
-4. An accepted order always has all of its wood set aside, and gets all of it, of the right species.
+4. Unless it's cancelled, a promised order always has all of its wood set aside, and gets all of it, of
+   the right species.
 5. Converting between loose and stacked volume never shorts a customer or overstates the stock.
 6. Every customer whose delivery dates or stacks differ is listed, and nobody else.
+7. No order gets its first promise while one placed before it is on the waiting list and could be
+   promised instead.
+8. Promising an order from the list never changes anyone else's date or stacks.
+9. A cancellation frees exactly the wood that the order still holds, and nobody else's. A cancelled
+   order never goes out.
 
 ## Other rules
 - The season is the days in the weather file. A stack or an order dated outside it is an error, though
-  an order may be wanted after it ends.
-- Each day, in turn: stacks are built and covered, open orders are reviewed, new orders are placed in
-  the file's order, wood goes out, and then the day's weather acts.
+  an order may be wanted, or wait, after it ends.
+- `wait_until` and `cancelled` are later than `placed`, and `cancelled` is within the season.
+- Each day, in turn: stacks are built and covered, orders are cancelled, open orders are reviewed, the
+  waiting list is tried, new orders are placed in the file's order, wood goes out, and then the day's
+  weather acts.
 - Neither book sees the future. A forecast assumes normal weather and a stack's present cover, and
   reaches 366 days ahead.
 - Moisture is a share of the wet weight, and is rounded up to a tenth of a percent. Rain can wet an
   open stack again.
-- An order that can't be promised a day from the stacks already built is refused, and isn't tried again.
+- An order that can't be promised a day from the stacks already built is refused, and isn't tried again,
+  unless it has `wait_until`. Then the new book lists it, holding no wood. The old module has no list.
+- A listed order is tried on each later day, up to and including `wait_until`, just as a new order would
+  be. If its last try fails, it leaves the list that day. Once it's promised, that date no longer matters.
+- The list is tried in the order placed, and one that doesn't fit holds up nobody.
+- In reviews and moves, an order's age counts from when it was promised, and not from when it was placed.
+- Wood that a cancellation frees can be used that same day. The old module moves no other reservation.
+  A listed order that's cancelled leaves the list. Nothing changes in a book that has already delivered
+  the order, refused it or dropped it from the list.
+- Three loose liters count as two stacked ones, for both species and any length of log.
 - An order goes out whole, on one day, and never before the date that it was first promised.
 - Among suitable stacks, an order takes the oldest that has room for all that it needs, or else is
   split from the oldest on. Newer orders are moved only when free wood won't do.
 - Open orders are reviewed oldest first. A delayed one comes forward again when it can. One that no
-  day suits waits with no date. Its wood stays set aside, but an older order may swap that for any
-  other of the same species.
+  day suits waits with no date. Its wood stays set aside unless it's cancelled, but an older order may
+  swap that for any other of the same species.
+- A delayed order may move a newer one to a stack that's forecast to be dry on the newer one's date.
+  If rain then slows that stack, the newer order is late.
+- A promise that its own wood can still keep is never broken to help another, even an older one. Spare
+  dry wood isn't held back, so an order may take what would have rescued an older one from later rain.
 - An order differs if only one book accepts it, or in the date first promised, the date delivered (or
   still expected when the season ends), or the set of stacks. Liters alone don't count.
+- In that comparison, an order that was never promised counts as refused. A cancelled one has no stacks,
+  and its cancellation stands in for its delivery.
+- A day's journal entries for orders are in the order placed. A failed try that changes nothing gets none.
 - Spaces around a cell or a column's name are ignored.
 - Names of customers and stacks are compared without regard to case. Two stacks can't share a name.
 - Dates are in the years 1 to 9997, so that the forecast fits Python's calendar.
