@@ -129,6 +129,15 @@ class Yard:
                     return self.reservations[order]
         return None
 
+    def cancel(self, order):
+        """Frees an order's wood. Returns False if it has none, or if that has gone out."""
+        reservation = self.reservations.get(order)
+        if reservation is None or reservation.delivered is not None:
+            return False
+        self.stacks[reservation.stack].unreserved += reservation.liters
+        del self.reservations[order]
+        return True
+
     def deliver(self):
         """Sends out each order that is due, unless its stack is still wet. Returns those sent."""
         sent = []

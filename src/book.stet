@@ -85,6 +85,30 @@ pub fn Book.place(edit self, order: OrderId, request: Request) -> Day? {
   day
 }
 
+// Takes an order out of the book, and frees its wood.
+pub fn Book.cancel(edit self, order: OrderId) {
+  claim not @promises.has(order)
+  claim identical(@outlook, old @outlook) and same_wood(old @stacks, @stacks)
+
+  // It frees exactly the wood that the order still holds, and nobody else's.
+  claim every at, was in old @stacks { @stacks[at].free == was.free + was.held_for(order) }
+  claim leaves_others(old self, self, order)
+
+  for edit stack in @stacks { stack.give_back(order, stack.held_for(order)) }
+  @promises.retain((other, _) => other != order)
+}
+
+// Whether every other order has the promise that it had, and the same wood in the same stacks.
+pub spec fn leaves_others(before: Book, after: Book, order: OrderId) -> Bool {
+  after.stacks.size == before.stacks.size and every other: OrderId {
+    if other != order {
+      after.promises.get(other) == before.promises.get(other) and every at, was in before.stacks {
+        after.stacks[at].held_for(other) == was.held_for(other)
+      }
+    }
+  }
+}
+
 // Takes in a new day's outlook. Each order gets the earliest day that it can have, from the one
 // that it was first promised. If there's none, it waits with wood still set aside.
 pub fn Book.review(edit self, take outlook: Outlook) {
@@ -312,12 +336,7 @@ pub fn Book.release(edit self, order: OrderId) -> List<Lot>? {
     @stacks[at].built == was.built and @stacks[at].free == was.free
   }
 
-  claim every other: OrderId {
-    if other != order {
-      @promises.get(other) == (old @promises).get(other)
-        and every at, was in old @stacks { @stacks[at].held_for(other) == was.held_for(other) }
-    }
-  }
+  claim leaves_others(old self, self, order)
 
   promise = try @promises.get(order)
   if promise.day != @outlook.today { return none }

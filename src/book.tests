@@ -165,6 +165,34 @@ test "an order with no day gives way to an older one, and waits on wood of its o
   expect book.lots(1) == [Lot { stack: 1, liters: 1000 }]
 }
 
+test "a cancellation frees the order's wood in each stack, and nobody else's" {
+  var book = book_of([[200, 200], [200, 200]])
+  expect book.place(0, birch(1200)) == 0 and book.place(1, birch(300)) == 0
+  book.cancel(0)
+  expect book.stacks.map(stack => stack.free) == [1000, 700]
+  expect book.release(0) is none and book.lots(1) == [Lot { stack: 1, liters: 300 }]
+  expect book.place(2, birch(1701)) is none and book.place(3, birch(1700)) == 0
+}
+
+test "a cancellation frees the wood that an order was moved to, even if it has no day" {
+  has_day = each(true, false)
+  var book = book_of([[300, 200, 200], [300, 200, 200]])
+  expect book.place(0, birch(1000)) == 1
+  book.review(birch_outlook(1, [[210, 210], [210, 200]]))
+  if not has_day { book.review(birch_outlook(2, [[210], [210]])) }
+  expect book.stacks.map(stack => stack.free) == [1000, 0]
+
+  book.cancel(0)
+  expect book.stacks.map(stack => stack.free) == [1000, 1000] and book.promises.is_empty()
+}
+
+test "wood that has gone out isn't freed by a cancellation" {
+  var book = book_of([[200]])
+  expect book.place(0, birch(400)) == 0 and book.release(0) is not none
+  book.cancel(0)
+  expect book.stacks[0].free == 600
+}
+
 // With only a few values, orders often compete for the same wood.
 type Tenths = u16 where 199 <= it <= 202
 type Loads = Int where 1 <= it <= 4

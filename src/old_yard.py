@@ -47,5 +47,8 @@ class OldYard:
             return None
         return Reservation(booked.stack, booked.liters, booked.promised)
 
+    def cancel(self, order: int) -> bool:
+        return self.yard.cancel(order)
+
     def deliver(self) -> list[int]:
         return self.yard.deliver()

@@ -35,6 +35,9 @@ pub port Legacy {
   // Books a whole order on one stack, for good. This is none if no stack will do.
   OldYard.reserve(edit self, order: Size, request: Request) -> Reservation? fails glue.LibraryError
 
+  // Frees an order's wood. This is false if it has none, or if that has gone out.
+  OldYard.cancel(edit self, order: Size) -> Bool fails glue.LibraryError
+
   // Sends out the orders that are due and dry, and returns their numbers.
   OldYard.deliver(edit self) -> List<Size> fails glue.LibraryError
 }

@@ -176,3 +176,22 @@ test "a due order waits for its own stack, even beside a dry one" {
   expect yard.deliver() == [7]
   expect yard.deliver().is_empty()
 }
+
+test "a cancelled order frees just what it reserved, once, and doesn't go out" {
+  var yard = yard_with([:birch, :birch], 18)
+  expect yard.reserve(0, order_of(10_000))?.stack == 0
+  expect yard.reserve(1, order_of(10_000, :loose))?.stack == 1
+  expect yard.reserve(2, order_of(3000))?.stack == 1
+  expect yard.cancel(1) and not yard.cancel(1)
+  expect yard.reserve(3, order_of(7001)) is none
+  expect yard.reserve(4, order_of(7000))?.stack == 1
+  expect yard.deliver() == [0, 2, 4]
+}
+
+test "cancelling an order that was delivered or refused frees nothing" {
+  var yard = yard_with([:birch], 18)
+  expect yard.reserve(0, order_of(10_000)) is not none and yard.reserve(1, order_of(1)) is none
+  expect yard.deliver() == [0]
+  expect not yard.cancel(0) and not yard.cancel(1)
+  expect yard.reserve(2, order_of(1)) is none
+}

@@ -44,7 +44,7 @@ pub fn Stack.hold(edit self, order: OrderId, wanted: Liters) -> Liters {
 // Makes some of an order's wood free again.
 pub fn Stack.give_back(edit self, order: OrderId, liters: Liters) {
   proved require liters <= @held_for(order)
-  claim @held_for(order) == (old self).held_for(order) - liters
+  claim @held_for(order) == (old self).held_for(order) - liters and @free == old @free + liters
   claim only_changes_hold(old self, self, order)
 
   left = @held_for(order) - liters
