@@ -2,9 +2,10 @@
 import time { Date }
 import ./book { Lot }
 
-pub type Delivery = made(Date) | expected(Date) | undated
+pub type Delivery = made(Date) | expected(Date) | undated | cancelled(Date)
 
-// `promised` is the date that the customer was given when they ordered.
+// `promised` is the date that the customer was given when they ordered. A cancelled order has
+// no lots.
 pub data Booking { promised: Date, delivery: Delivery, lots: List<Lot> }
 
 // What the two books made of one order. A none means that it was refused.

@@ -6,6 +6,7 @@ import ./wood { Measure, Species }
 
 type Early = Int where 0 <= it <= 20
 type Offset = Int where 0 <= it <= 60
+type Soon = Int where 1 <= it <= 30
 type Liters100 = Int where 1 <= it <= 30
 type Percent = Int where 18 <= it <= 28
 
@@ -24,11 +25,13 @@ pub data SomeOrder {
   measure: Measure,
   limit: Percent,
   wait: Offset,
+  cancelled: Soon?,
 }
 
 // With no surprises, the weather is normal and no stack is covered, so every forecast comes true.
 pub data SomeSeason {
   has_surprises: Bool,
+  has_cancellations: Bool,
   is_wet: [Bool; 3],
   stacks: [SomeStack; 4],
   orders: [SomeOrder; 8],
@@ -61,11 +64,17 @@ pub fn SomeSeason.stacks_file(self) -> Text {
   file
 }
 
+fn SomeOrder.date_cell(self, days_later: Int?) -> Text {
+  if days_later is some(days) { "{after(@placed + days)}" } else { "" }
+}
+
 pub fn SomeSeason.orders_file(self) -> Text {
-  var file = copy samples.orders_header
+  var file = samples.orders_header_with("cancelled")
   for order in @orders {
     wood = "{order.species},{100 * order.size},{order.measure},{order.limit}"
-    file.add("Mari,{after(order.placed)},{wood},{after(order.placed + order.wait)}\n")
+    cancelled = if @has_cancellations { order.cancelled } else { none }
+    dates = [order.date_cell(order.wait), order.date_cell(cancelled)]
+    file.add("Mari,{after(order.placed)},{wood},{dates.join(",")}\n")
   }
 
   file

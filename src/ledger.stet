@@ -1,7 +1,7 @@
 // The new book's side of a season: the book, and a record of the orders that have left it.
 import time { Date }
 import ./allocation { moves_no_older, same_wood }
-import ./book { Book, Lot, keeps_terms, share }
+import ./book { Book, Lot, keeps_terms, leaves_others, share }
 import ./booking { Booking }
 import ./outlook { Day, Outlook, Promise }
 import ./stack { OrderId, Stack, StackId }
@@ -12,24 +12,26 @@ pub type Ledger {
   pub readonly book: Book,
   pub readonly requests: List<Request> = [],
 
-  // This is none for an order that was refused, or that's still in the book.
-  pub readonly sent: List<Booking?> = [],
+  // The orders that went out or were cancelled. This is none for one that was refused, or that's
+  // still in the book.
+  pub readonly closed: List<Booking?> = [],
 }
-  claim @sent.size == @requests.size
+  claim @closed.size == @requests.size
 
   // The book has each open order as the customer asked for it.
   claim every order, promise in @book.promises {
-    order < @sent.size and @sent[order] is none and is_promise_for(promise, @requests[order])
+    order < @closed.size and @closed[order] is none and is_promise_for(promise, @requests[order])
   }
 
-  claim every order, sent in @sent {
-    if sent is some(booking) {
-      booking.delivery is :made(_) and fills(booking, @requests[order], @book.stacks.size)
+  claim every order, closed in @closed {
+    if closed is some(booking) {
+      booking.delivery is :made(_) | :cancelled(_)
+        and fills(booking, @requests[order], @book.stacks.size)
     }
   }
 
   // The wood that each stack has sold is the wood that the customers got.
-  claim every at, stack in @book.stacks { stack.sold == taken(@sent, at) }
+  claim every at, stack in @book.stacks { stack.sold == taken(@closed, at) }
 
 spec fn is_promise_for(promise: Promise, request: Request) -> Bool {
   promise.species == request.species
@@ -46,14 +48,16 @@ spec fn is_enough(liters: Int, request: Request) -> Bool {
 }
 
 // Whether a booking is for all of the wood that was asked for, from stacks that exist, and no
-// sooner than it was wanted.
+// sooner than it was wanted. Once it's cancelled, it has no wood.
 pub spec fn fills(booking: Booking, request: Request, stack_count: Int) -> Bool {
-  is_enough(booking.lots.sum(lot => lot.liters), request)
-    and (every lot in booking.lots { lot.stack < stack_count })
+  is_whole = is_enough(booking.lots.sum(lot => lot.liters), request)
+  (every lot in booking.lots { lot.stack < stack_count })
     and booking.promised.day_number() >= request.wanted.day_number()
     and match booking.delivery {
-      :made(date) | :expected(date) => date.day_number() >= booking.promised.day_number()
-      :undated => true
+      :made(date) | :expected(date) =>
+        is_whole and date.day_number() >= booking.promised.day_number()
+      :undated => is_whole
+      :cancelled(_) => booking.lots.is_empty()
     }
 }
 
@@ -77,7 +81,7 @@ pub fn Ledger.add_stack(edit self, liters: Liters) {
   claim @book.stacks[old @book.stacks.size].built == liters
   claim same_wood(old @book.stacks, @book.stacks[..old @book.stacks.size])
   claim identical(@book.promises, old @book.promises)
-  claim @requests == old @requests and @sent == old @sent
+  claim @requests == old @requests and @closed == old @closed
 
   @book.add_stack(liters)
 }
@@ -85,13 +89,13 @@ pub fn Ledger.add_stack(edit self, liters: Liters) {
 pub fn Ledger.review(edit self, take outlook: Outlook) {
   claim identical(@book.outlook, old outlook) and same_wood(old @book.stacks, @book.stacks)
   claim keeps_terms(old @book.promises, @book.promises)
-  claim @requests == old @requests and @sent == old @sent
+  claim @requests == old @requests and @closed == old @closed
 
   @book.review(outlook)
 }
 
 pub fn Ledger.place(edit self, request: Request) {
-  claim @requests == old @requests + [request] and @sent == old @sent + [none]
+  claim @requests == old @requests + [request] and @closed == old @closed + [none]
   claim identical(@book.outlook, old @book.outlook) and same_wood(old @book.stacks, @book.stacks)
 
   claim was_answered(old @requests.size, first_day(self, old @requests.size))
@@ -104,7 +108,34 @@ pub fn Ledger.place(edit self, request: Request) {
 
   _ = @book.place(@requests.size, request)
   @requests.push(request)
-  @sent.push(none)
+  @closed.push(none)
+}
+
+// Takes an order out of the book. Nothing changes if it was refused, or has gone out.
+pub fn Ledger.cancel(edit self, order: OrderId, today: Date) {
+  require order < @requests.size
+  claim is_same_day(old self, self) and is_cancelled(old self, self, order, today)
+  claim every other in 0..@requests.size {
+    if other != order { is_left_alone(old self, self, other) }
+  }
+
+  // It frees exactly the wood that the order still holds, and nobody else's.
+  claim leaves_others(old @book, @book, order)
+  claim every at, was in old @book.stacks {
+    @book.stacks[at].free == was.free + was.held_for(order)
+  }
+
+  promise = @book.promises.get(order) else return
+  promised = date_of(promise.first_day)
+  @book.cancel(order)
+  @closed[order] = Booking { promised, delivery: :cancelled(today), lots: [] }
+}
+
+pub spec fn is_cancelled(before: Ledger, after: Ledger, order: OrderId, today: Date) -> Bool {
+  promise = before.book.promises.get(order) else return is_left_alone(before, after, order)
+  after.closed.get(order) is some(some(booking))
+    and booking.promised.day_number() == promise.first_day
+    and booking.delivery == :cancelled(today)
 }
 
 // Whether the book gave an order this day when it was placed, or for a none, refused it.
@@ -112,10 +143,10 @@ pub spec fn was_answered(order: OrderId, day: Int?) -> Bool {
   any Book.place(_, placed, _) returned answer { placed == order and answer == day }
 }
 
-// The day that an order was first promised, whether or not it has gone out.
+// The day that an order was first promised, whether or not it's still in the book.
 pub spec fn first_day(ledger: Ledger, order: OrderId) -> Int? {
   if ledger.book.promises.get(order) is some(promise) { return promise.first_day }
-  if ledger.sent.get(order) is some(some(booking)) { booking.promised.day_number() } else { none }
+  if ledger.closed.get(order) is some(some(booking)) { booking.promised.day_number() } else { none }
 }
 
 // Sends out the orders that are promised for today, and leaves the rest as they are.
@@ -142,7 +173,7 @@ fn Ledger.send_if_due(edit self, order: OrderId) {
   promise = @book.promises.get(order) else return
   lots = @book.release(order) else return
   today = date_of(@book.outlook.today)
-  @sent[order] = Booking { promised: date_of(promise.first_day), delivery: :made(today), lots }
+  @closed[order] = Booking { promised: date_of(promise.first_day), delivery: :made(today), lots }
 }
 
 pub spec fn has_nothing_due(ledger: Ledger, today: Int) -> Bool {
@@ -162,7 +193,7 @@ pub spec fn is_same_day(before: Ledger, after: Ledger) -> Bool {
 pub spec fn is_sent_if_due(before: Ledger, after: Ledger, order: OrderId) -> Bool {
   outlook = before.book.outlook
   if before.book.promises.get(order) is some(promise) and promise.day == outlook.today {
-    after.sent.get(order) is some(some(booking))
+    after.closed.get(order) is some(some(booking))
       and booking.promised.day_number() == promise.first_day
       and booking.delivery is :made(date)
       and date.day_number() == outlook.today
@@ -172,8 +203,8 @@ pub spec fn is_sent_if_due(before: Ledger, after: Ledger, order: OrderId) -> Boo
   }
 }
 
-spec fn is_left_alone(before: Ledger, after: Ledger, order: OrderId) -> Bool {
-  after.sent.get(order) == before.sent.get(order)
+pub spec fn is_left_alone(before: Ledger, after: Ledger, order: OrderId) -> Bool {
+  after.closed.get(order) == before.closed.get(order)
     and after.book.promises.get(order) == before.book.promises.get(order)
 }
 
@@ -195,7 +226,7 @@ pub fn Ledger.bookings(self) -> List<Booking?> {
   for order in 0..@requests.size {
     invariant bookings.size == order
     invariant every at, stack in @book.stacks {
-      taken(bookings, at) == taken(@sent[..order], at) + held_below(stack, order)
+      taken(bookings, at) == taken(@closed[..order], at) + held_below(stack, order)
     }
 
     prove every stack in @book.stacks {
@@ -229,14 +260,14 @@ pub spec fn is_report_of(bookings: [Booking?], ledger: Ledger) -> Bool {
     and every at, stack in ledger.book.stacks { taken(bookings, at) + stack.free == stack.built }
 }
 
-// Whether a booking says what the book has promised for an order, or else how it was sent.
+// Whether a booking says what the book has promised for an order, or else how it ended.
 pub spec fn is_told(booking: Booking?, ledger: Ledger, order: OrderId) -> Bool {
-  promise = ledger.book.promises.get(order) else return ledger.sent.get(order) == some(booking)
+  promise = ledger.book.promises.get(order) else return ledger.closed.get(order) == some(booking)
   booking is some(booked)
     and booked.promised.day_number() == promise.first_day
     and (every at, stack in ledger.book.stacks { share(booked.lots, at) == stack.held_for(order) })
     and match booked.delivery {
-      :made(_) => false
+      :made(_) | :cancelled(_) => false
       :expected(date) => promise.day == date.day_number()
       :undated => promise.day is none
     }
@@ -247,10 +278,10 @@ fn Ledger.booking(self, order: OrderId) -> Booking? {
   claim is_told(result, self, order)
   claim if result is some(booked) { fills(booked, @requests[order], @book.stacks.size) }
   claim every at, stack in @book.stacks {
-    taken_by(result, at) == taken_by(@sent[order], at) + stack.held_for(order)
+    taken_by(result, at) == taken_by(@closed[order], at) + stack.held_for(order)
   }
 
-  promise = @book.promises.get(order) else return @sent[order]
+  promise = @book.promises.get(order) else return @closed[order]
   Booking {
     promised: date_of(promise.first_day),
     delivery: if promise.day is some(day) { :expected(date_of(day)) } else { :undated },

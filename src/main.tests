@@ -12,8 +12,23 @@ const orders = """
 
 fn with_season(july_weather: Str, order_rows: Str, scene: fn()) {
   weather_file = samples.weather_by_month([april, may, june, july_weather, august])
-  stacks_file = samples.stacks_header + stacks
-  orders_file = samples.orders_header + order_rows
+  with_files(
+    weather_file,
+    samples.stacks_header + stacks,
+    samples.orders_header + order_rows,
+    scene,
+  )
+}
+
+// A season of a few days from June 1, whose orders have these optional columns.
+fn in_june(days: [Str], stack_rows: Str, columns: Str, order_rows: Str, scene: fn()) {
+  var weather_file = copy samples.weather_header
+  for at, weather in days { weather_file.add("2026-06-0{at + 1},{weather}\n") }
+  orders_file = samples.orders_header_with(columns) + order_rows
+  with_files(weather_file, samples.stacks_header + stack_rows, orders_file, scene)
+}
+
+fn with_files(weather_file: Str, stacks_file: Str, orders_file: Str, scene: fn()) {
   files: [(Str, [u8])] = [
     ("weather", weather_file.bytes),
     ("stacks", stacks_file.bytes),
@@ -123,5 +138,70 @@ test "lost output exits with 3" with scenarios {
     process = start_command(all_files)
     process.close_output()
     expect process.wait_for_exit(1m) == 3
+  })
+}
+
+test "a cancellation frees wood that day, and changes nothing once it's delivered or refused"
+    with scenarios {
+  stack_rows = "B1,birch,2026-06-01,6000,18,2026-06-01"
+  order_rows = """
+    Mari,2026-06-01,birch,6000,loose,20.0,2026-06-03,2026-06-03
+    Jaan,2026-06-01,birch,1000,stacked,20.0,2026-06-02,2026-06-03
+    Peeter,2026-06-01,birch,9000,stacked,20.0,,2026-06-02
+    Kadri,2026-06-01,birch,1000,stacked,20.0,2026-09-01,2026-06-02
+    Liis,2026-06-03,birch,5000,stacked,20.0,2026-06-05,
+    """
+  in_june([june, june, june, june, june, june], stack_rows, "cancelled", order_rows, () => {
+    stdout = """
+      2026-06-01 B1 is built: 6000 l of birch at 18.0%
+      2026-06-01 B1 is moved under cover
+      2026-06-01 Mari, 6000 l of loose birch at up to 20.0%
+          old: promised 2026-06-03, expected 2026-06-03, from B1 (4200 l)
+          new: promised 2026-06-03, expected 2026-06-03, from B1 (4000 l)
+      2026-06-01 Jaan, 1000 l of stacked birch at up to 20.0%
+          old: promised 2026-06-02, expected 2026-06-02, from B1 (1000 l)
+          new: promised 2026-06-02, expected 2026-06-02, from B1 (1000 l)
+      2026-06-01 Peeter, 9000 l of stacked birch at up to 20.0%
+          old: refused
+          new: refused
+      2026-06-01 Kadri, 1000 l of stacked birch at up to 20.0%
+          old: refused
+          new: promised 2026-09-01, expected 2026-09-01, from B1 (1000 l)
+      2026-06-02 Jaan, 1000 l of stacked birch at up to 20.0%
+          old: promised 2026-06-02, delivered 2026-06-02, from B1 (1000 l)
+          new: promised 2026-06-02, delivered 2026-06-02, from B1 (1000 l)
+      2026-06-02 Kadri, 1000 l of stacked birch at up to 20.0%
+          old: refused
+          new: promised 2026-09-01, cancelled 2026-06-02
+      2026-06-03 Mari, 6000 l of loose birch at up to 20.0%
+          old: promised 2026-06-03, cancelled 2026-06-03
+          new: promised 2026-06-03, cancelled 2026-06-03
+      2026-06-03 Liis, 5000 l of stacked birch at up to 20.0%
+          old: promised 2026-06-05, expected 2026-06-05, from B1 (5000 l)
+          new: promised 2026-06-05, expected 2026-06-05, from B1 (5000 l)
+      2026-06-05 Liis, 5000 l of stacked birch at up to 20.0%
+          old: promised 2026-06-05, delivered 2026-06-05, from B1 (5000 l)
+          new: promised 2026-06-05, delivered 2026-06-05, from B1 (5000 l)
+
+      Orders that differ from 2026-06-01 to 2026-06-06: 1 of 5
+
+      Kadri
+        Ordered 2026-06-01, 1000 l of stacked birch at up to 20.0%: dates differ
+          old: refused
+          new: promised 2026-09-01, cancelled 2026-06-02
+
+      No wood is left to sell.
+
+      """
+    expect run_command("--journal {all_files}") == CommandResult { stdout }
+  })
+}
+
+test "a cancellation after the season is bad input" with scenarios {
+  stack_rows = "B1,birch,2026-06-01,3000,18,2026-06-01"
+  order_rows = "Mari,2026-06-02,birch,1000,stacked,20.0,2026-06-30,2026-06-04"
+  in_june([june, june, june], stack_rows, "cancelled", order_rows, () => {
+    stderr = "firewood: the orders file: line 2: cancelled: 2026-06-04 is outside the weather's days, 2026-06-01 to 2026-06-03\n"
+    expect run_command(all_files) == CommandResult { exit_code: 2, stderr }
   })
 }

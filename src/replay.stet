@@ -5,11 +5,12 @@ import ./allocation { moves_no_older, same_wood }
 import ./book { Book, Lot }
 import ./booking { Booking, Outcome }
 import ./ledger {
-  Ledger, date_of, fills, first_day, has_nothing_due, is_dry, is_report_of, taken, was_answered,
+  Ledger, date_of, fills, first_day, has_nothing_due, is_dry, is_report_of, is_same_day, taken,
+  was_answered,
 }
 import ./old_yard { Legacy, OldYard }
 import ./outlook { Drying, Outlook }
-import ./season { Season, StackRow }
+import ./season { OrderRow, Season, StackRow }
 import ./stack { OrderId, StackId }
 import ./wood { Liters, Request }
 
@@ -49,12 +50,20 @@ pub fn play(season: Season) -> Replay {
     }
   }
 
-  // An accepted order has all of its wood. If it went out, that wood was dry enough on the day.
+  // A promised order has all of its wood, unless it's cancelled. If it went out, that wood was dry
+  // enough on the day.
   claim if succeeds {
     every order, row in season.orders {
       if result.outcomes[order].current is some(booking) {
         fills(booking, row.request(), season.stacks.size) and went_out_dry(booking, row.request())
       }
+    }
+  }
+
+  // A cancelled order never goes out, and no other order is cancelled.
+  claim if succeeds {
+    every order, row in season.orders {
+      if result.outcomes[order].current is some(booking) { heeds_cancellation(booking, row) }
     }
   }
 
@@ -106,6 +115,12 @@ pub fn play(season: Season) -> Replay {
       and request == row.request()
   }
 
+  claim before Legacy.cancel(_, order) {
+    season.orders.get(order) is some(row)
+      and row.cancelled is some(date)
+      and date.day_number() == model_day(season)
+  }
+
   // So the moisture that the book gets for a day is that day's, with every stack and roof in place.
   claim before read_outlook(_, _, today) {
     today.day_number() == model_day(season) and has_told_of_stacks(season, today.day_number() + 1)
@@ -129,12 +144,14 @@ pub fn play(season: Season) -> Replay {
 
     invariant has_nothing_due(yards.ledger, season.first.day_number() + at - 1)
     invariant is_report_of(current_of(yards.outcomes), yards.ledger)
-    invariant every order, sent in yards.ledger.sent {
-      if sent is some(booking) { went_out_dry(booking, yards.ledger.requests[order]) }
+    invariant has_cancelled_before(yards.ledger, season, season.first.day_number() + at)
+    invariant every order, closed in yards.ledger.closed {
+      if closed is some(booking) { went_out_dry(booking, yards.ledger.requests[order]) }
     }
 
     yards.today = date_of(season.first.day_number() + at)
     yards.build_and_cover(season)
+    yards.cancel_orders(season)
 
     // Existing promises get first call on the wood, before the day's new orders.
     stacks = season.stacks[..yards.ledger.book.stacks.size]
@@ -162,6 +179,29 @@ spec fn went_out_dry(booking: Booking, request: Request) -> Bool {
       outlook.today == date.day_number() and is_dry(booking.lots, request, outlook)
     }
   }
+}
+
+// Whether a booking ends as its row says: cancelled on that day, unless it went out before.
+spec fn heeds_cancellation(booking: Booking, row: OrderRow) -> Bool {
+  match booking.delivery {
+    :cancelled(date) => row.cancelled == date
+    :made(date) => if row.cancelled is some(cancelled) {
+      date.day_number() < cancelled.day_number()
+    }
+    :expected(_) | :undated => row.cancelled is none
+  }
+}
+
+// Whether each cancellation before this day has been carried out.
+spec fn has_cancelled_before(ledger: Ledger, season: Season, day: Int) -> Bool {
+  every order, row in season.orders { has_heeded(ledger, order, row, day) }
+}
+
+spec fn has_heeded(ledger: Ledger, order: OrderId, row: OrderRow, day: Int) -> Bool {
+  (if ledger.closed.get(order) is some(some(booking)) { heeds_cancellation(booking, row) })
+    and if row.cancelled is some(date) and date.day_number() < day {
+      not ledger.book.promises.has(order)
+    }
 }
 
 // The day that the module has been brought to.
@@ -199,12 +239,12 @@ fn Yards.build_and_cover(edit self, season: Season) {
   claim if succeeds { has_covered(season.stacks, @today) }
   claim @today == old @today
     and @ledger.requests == old @ledger.requests
-    and @ledger.sent == old @ledger.sent
+    and @ledger.closed == old @ledger.closed
 
   for stack, row in season.stacks {
     invariant @today == old @today
       and @ledger.requests == old @ledger.requests
-      and @ledger.sent == old @ledger.sent
+      and @ledger.closed == old @ledger.closed
     invariant has_covered(season.stacks[..stack], @today)
     invariant @ledger.book.stacks.size <= season.stacks.size
     invariant every at, other in season.stacks {
@@ -232,6 +272,39 @@ fn Yards.build_and_cover(edit self, season: Season) {
 spec fn has_covered(stacks: [StackRow], today: Date) -> Bool {
   every at, row in stacks {
     if row.covered == today { Legacy.cover(stack: at) called }
+  }
+}
+
+fn Yards.cancel_orders(edit self, season: Season) {
+  proved require has_orders_before(@ledger.requests, season, @today.day_number())
+  proved require has_cancelled_before(@ledger, season, @today.day_number())
+  claim if succeeds {
+    has_cancelled_before(@ledger, season, @today.day_number() + 1)
+  }
+
+  claim @today == old @today and only_cancels(old @ledger, @ledger)
+
+  for order, row in season.orders {
+    invariant @today == old @today and only_cancels(old @ledger, @ledger)
+    invariant every at, other in season.orders {
+      has_heeded(@ledger, at, other, @today.day_number() + if at < order { 1 } else { 0 })
+    }
+
+    if row.cancelled != @today { continue }
+    if @legacy.cancel(order) {
+      booking = @legacy_bookings[order] else panic("the module only cancels what it reserved")
+      @legacy_bookings[order] = Booking { ..booking, delivery: :cancelled(@today), lots: [] }
+    }
+
+    @ledger.cancel(order, @today)
+  }
+}
+
+// Whether each order was first promised the same day in both, and nothing more has gone out.
+spec fn only_cancels(before: Ledger, after: Ledger) -> Bool {
+  is_same_day(before, after) and every order, closed in after.closed {
+    first_day(after, order) == first_day(before, order)
+      and (closed == before.closed[order] or closed?.delivery is some(:cancelled(_)))
   }
 }
 
@@ -301,7 +374,7 @@ spec fn only_adds_orders(before: Ledger, after: Ledger) -> Bool {
     and same_wood(before.book.stacks, after.book.stacks)
     and moves_no_older(before.book.stacks, after.book.stacks, before.requests.size)
     and before.requests.is_prefix_of(after.requests)
-    and (every order, sent in after.sent { sent == (before.sent.get(order) else none) })
+    and (every order, closed in after.closed { closed == (before.closed.get(order) else none) })
     and every order in 0..before.requests.size {
       after.book.promises.get(order) == before.book.promises.get(order)
     }

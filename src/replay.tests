@@ -99,6 +99,12 @@ test "in any season, customers get whole orders of dry wood that was there to se
   var left = season.stacks.map(row => Int(row.stacked_liters))
   for at, order in season.orders {
     booking = replay.outcomes[at].current else continue
+    if order.cancelled is some(cancelled)
+        and not (booking.delivery is :made(date) and date < cancelled) {
+      expect booking.delivery == :cancelled(cancelled) and booking.lots.is_empty()
+      continue
+    }
+
     liters = booking.lots.sum(lot => lot.liters)
     expect liters == if order.measure is :loose { (2 * order.liters + 2) / 3 } else { order.liters }
     expect booking.promised >= order.request().wanted
@@ -135,15 +141,23 @@ fn pile_on(season: Season, stack: StackId, morning: Date) -> Pile {
   pile
 }
 
-// What the old module should do with an order. `delivered` is none if that's after the season.
-data OldOrder { lot: Lot, promised: Date, delivered: Date? }
+// What the old module should do with an order. `delivered` is none if that's after the season, and
+// `cancelled` is none unless that comes first.
+data OldOrder { lot: Lot, promised: Date, delivered: Date?, cancelled: Date? }
+
+fn OldOrder.is_cancelled_by(self, date: Date) -> Bool {
+  @cancelled is some(cancelled) and cancelled <= date
+}
 
 // The old module's rule, from README.md: the oldest stack with room for the whole order.
 fn old_order(season: Season, order: OrderId, earlier: [OldOrder?]) -> OldOrder? {
   row = season.orders[order]
   liters = if row.measure is :loose { (7 * row.liters).ceil_div(10) } else { row.liters }
   limit = row.max_moisture_percent.units
-  lots = earlier.filter_map(other => other?.lot)
+  lots = earlier
+    .filter_map(other => other)
+    .filter(other => not other.is_cancelled_by(row.placed))
+    .map(other => other.lot)
   for stack, built in season.stacks {
     taken = lots.filter(lot => lot.stack == stack).sum(lot => lot.liters)
     if built.built > row.placed or built.species != row.species { continue }
@@ -155,13 +169,19 @@ fn old_order(season: Season, order: OrderId, earlier: [OldOrder?]) -> OldOrder? 
     promised = Date.from_day_number(row.placed.day_number() + wait + days)
     delivered = promised.through(season.last)
       .first_where(date => pile_on(season, stack, date).reading() <= limit)
-    return OldOrder { lot: Lot { stack, liters }, promised, delivered }
+    is_too_late = delivered is some(date) and row.cancelled is some(asked) and date < asked
+    cancelled = if is_too_late { none } else { row.cancelled }
+    return OldOrder { lot: Lot { stack, liters }, promised, delivered, cancelled }
   }
 
   none
 }
 
 fn OldOrder.on_evening(self, date: Date) -> Booking {
+  if @cancelled is some(cancelled) and cancelled <= date {
+    return Booking { promised: @promised, delivery: :cancelled(cancelled), lots: [] }
+  }
+
   Booking {
     promised: @promised,
     delivery: if @delivered is some(delivered) and delivered <= date {

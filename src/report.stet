@@ -137,6 +137,7 @@ fn describe_booking(season: Season, booking: Booking?) -> Text {
     :made(date) => "delivered {date}"
     :expected(date) => "expected {date}"
     :undated => "waiting with no date"
+    :cancelled(date) => return "promised {booked.promised}, cancelled {date}"
   }
 
   lots = booked.lots.map(lot => "{safe(season.stacks[lot.stack].stack)} ({lot.liters} l)")

@@ -9,7 +9,7 @@ const stack_names = ["A", "B", "C"]
 
 type Name = Int where 0 <= it <= 5
 type OneOrTwo = Int where 1 <= it <= 2
-type SomeDelivery = made(OneOrTwo) | expected(OneOrTwo) | undated
+type SomeDelivery = made(OneOrTwo) | expected(OneOrTwo) | undated | cancelled(OneOrTwo)
 type SomeStacks = Int where 1 <= it <= 7  // A bit for each stack.
 
 data SomeBooking {
@@ -43,7 +43,10 @@ fn SomeOrder.current(self) -> SomeBooking? {
 
 fn april(day: OneOrTwo) -> Date { Date { year: 2026, month: 4, day } }
 
-fn SomeBooking.stack_list(self) -> List<Int> { [0, 1, 2].filter(at => (@stacks >> at) % 2 == 1) }
+fn SomeBooking.stack_list(self) -> List<Int> {
+  if @delivery is :cancelled(_) { return [] }
+  [0, 1, 2].filter(at => (@stacks >> at) % 2 == 1)
+}
 
 fn SomeBooking.booking(self) -> Booking {
   Booking {
@@ -52,6 +55,7 @@ fn SomeBooking.booking(self) -> Booking {
       :made(day) => :made(april(day))
       :expected(day) => :expected(april(day))
       :undated => :undated
+      :cancelled(day) => :cancelled(april(day))
     },
     lots: @stack_list().map(stack => Lot { stack, liters: @liters }),
   }
@@ -80,16 +84,15 @@ fn expected_lines(order: SomeOrder, liters: Int) -> Text? {
     (none, none) => return none
     (some(a), some(b)) => {
       has_same_dates = a.promised == b.promised and a.delivery == b.delivery
-      if has_same_dates and a.stacks == b.stacks { return none }
-      if has_same_dates {
-        "stacks"
-      } else if a.stacks == b.stacks {
-        "dates"
-      } else {
-        "dates and stacks"
-      }
+      has_same_stacks = a.stack_list() == b.stack_list()
+      if has_same_dates and has_same_stacks { return none }
+      if has_same_dates { "stacks" } else if has_same_stacks { "dates" } else { "dates and stacks" }
     }
-    else => "dates and stacks"
+    (some(only), none) | (none, some(only)) => if only.delivery is :cancelled(_) {
+      "dates"
+    } else {
+      "dates and stacks"
+    }
   }
 
   """
@@ -105,6 +108,7 @@ fn expected_words(booking: SomeBooking?) -> Text {
     :made(day) => "delivered 2026-04-0{day}"
     :expected(day) => "expected 2026-04-0{day}"
     :undated => "waiting with no date"
+    :cancelled(day) => return "promised 2026-04-0{booked.promised}, cancelled 2026-04-0{day}"
   }
 
   lots = booked.stack_list().map(at => "{stack_names[at]} ({booked.liters} l)")

@@ -5,6 +5,9 @@ pub const weather_header = "date,temperature_c,humidity_percent,rain_mm\n"
 pub const stacks_header = "stack,species,built,stacked_liters,moisture_percent,covered\n"
 pub const orders_header = "customer,placed,species,liters,measure,max_moisture_percent,wanted\n"
 
+// The orders' header with these optional columns.
+pub fn orders_header_with(columns: Str) -> Text { "{orders_header.trim_end()},{columns}\n" }
+
 // These are the Python module's normal days, from April to September.
 pub const april = "6,68,1.2"
 pub const may = "11.5,65,1.7"

@@ -34,6 +34,7 @@ pub data OrderRow {
   measure: Measure,
   max_moisture_percent: Moisture,
   wanted: YardDate?,
+  cancelled: YardDate?,
 }
 
 WeatherRow is csv.Csv
@@ -69,6 +70,9 @@ pub type Season {
     if row.covered is some(covered) { row.built <= covered <= @last }
   }
   claim every row in @orders { @first <= row.placed <= @last }
+  claim every row in @orders {
+    if row.cancelled is some(cancelled) { row.placed < cancelled <= @last }
+  }
   claim every later, row in @stacks {
     every earlier in @stacks[..later] { earlier.built <= row.built }
   }
@@ -127,10 +131,20 @@ fn Season.read_stacks(self, text: Str) -> List<StackRow> {
 
 fn Season.read_orders(self, text: Str) -> List<OrderRow> {
   var orders = List<OrderRow>()
-  for (line, row) in read_rows<OrderRow>(:orders, text) {
+  for (line, row) in read_rows<OrderRow>(:orders, text, ["cancelled"]) {
     @check_has_weather(:orders, line, row.placed)
     if row.wanted is some(wanted) and wanted < row.placed {
       fail bad_line(:orders, line, "it's wanted before it's placed")
+    }
+
+    if row.cancelled is some(cancelled) {
+      if cancelled <= row.placed {
+        fail bad_line(:orders, line, "cancelled: must be later than placed")
+      }
+
+      if cancelled > @last {
+        fail bad_line(:orders, line, "cancelled: {@outside_weather(cancelled)}")
+      }
     }
 
     orders.push(row)
@@ -140,13 +154,19 @@ fn Season.read_orders(self, text: Str) -> List<OrderRow> {
 }
 
 fn Season.check_has_weather(self, input: Input, line: Int, date: Date) {
-  if date < @first or date > @last {
-    fail bad_line(input, line, "{date} is outside the weather's days, {@first} to {@last}")
-  }
+  if date < @first or date > @last { fail bad_line(input, line, @outside_weather(date)) }
+}
+
+fn Season.outside_weather(self, date: Date) -> Text {
+  "{date} is outside the weather's days, {@first} to {@last}"
 }
 
 // Returns each row with the number of its line.
-fn read_rows<T: csv.Csv + Owned>(input: Input, text: Str) -> List<(Int, T)> {
+fn read_rows<T: csv.Csv + Owned>(
+  input: Input,
+  text: Str,
+  optional_columns: [Str] = [],
+) -> List<(Int, T)> {
   var rows = List<(Int, T)>()
   {
     var reader = csv.named_reader(text, ',')
@@ -154,14 +174,13 @@ fn read_rows<T: csv.Csv + Owned>(input: Input, text: Str) -> List<(Int, T)> {
 
     // Decoding would miss this in a file with no rows, such as the wrong file.
     for column in csv.column_names<T>() {
-      if not reader.names.has(column) {
+      if not reader.names.has(column) and not optional_columns.has(column) {
         fail bad_line(input, 1, "there's no column named {column}")
       }
     }
 
-    while reader.next() {
-      rows.push((reader.line, reader.decode<T>(csv.RecordOptions { trim_cells: true })))
-    }
+    options = csv.RecordOptions { allow_missing: optional_columns, trim_cells: true }
+    while reader.next() { rows.push((reader.line, reader.decode<T>(options))) }
   } catch e {
     fail match e {
       BadInput(bad) => bad

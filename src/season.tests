@@ -44,6 +44,25 @@ test "stacks and orders that make no sense are refused" {
     == "orders: line 2: it's wanted before it's placed"
 }
 
+fn problem_in(column: Str, date: Str) -> Text {
+  orders = "{samples.orders_header_with(column)}Mari,2026-05-01,birch,1,loose,20,,{date}"
+  _ = Season.read(weather_header + two_days, stacks_header, orders) catch bad { return bad.message }
+  "none"
+}
+
+test problem_in {
+  "cancelled", ""             => "none"
+  "cancelled", " 2026-05-02 " => "none"
+  "cancelled", "2026-05-01"   => "line 2: cancelled: must be later than placed"
+  "cancelled", "2026-04-30"   => "line 2: cancelled: must be later than placed"
+  "cancelled", "2026-05-03"   => "line 2: cancelled: 2026-05-03 is outside the weather's days, 2026-05-01 to 2026-05-02"
+}
+
+test "an optional column that isn't a date is refused with its line and column" {
+  column = "cancelled"
+  expect problem_in(column, each("yes", "2026-02-30")).starts_with("line 2: {column}: ")
+}
+
 test "a cell that's out of range is refused with its line and column" {
   (row, column) = each(
     (" ,2026-05-01,birch,1,loose,20,", "customer"),
