@@ -45,11 +45,20 @@ pub spec fn harms_no_other(
     }
 }
 
-// Whether each order that's older than this one has just the wood that it had, in the same stacks.
-pub spec fn moves_no_older(before: [Stack], after: [Stack], order: Int) -> Bool {
+// Whether all but this order and the newer ones have just the wood that they had, in the same
+// stacks.
+pub spec fn moves_only_newer(
+  before: [Stack],
+  after: [Stack],
+  promises: Promises,
+  order: OrderId,
+  rank: Int,
+) -> Bool {
   after.size == before.size and every at in 0..after.size {
-    every older: OrderId {
-      if older < order { after[at].held_for(older) == before[at].held_for(older) }
+    every other: OrderId {
+      other == order
+        or (promises.get(other) is some(theirs) and theirs.rank > rank)
+        or after[at].held_for(other) == before[at].held_for(other)
     }
   }
 }
@@ -76,7 +85,9 @@ pub fn allocate(
   }
 
   // Any other stack could turn out wetter than its forecast, so an older order is never moved.
-  claim if succeeds { moves_no_older(old stacks, result, order) }
+  claim if succeeds {
+    moves_only_newer(old stacks, result, promises, order, promise.rank)
+  }
 
   // An order whose own wood will do needs nothing more.
   claim if held(old stacks, order) == promise.liters
@@ -90,14 +101,16 @@ pub fn allocate(
     invariant held(stacks, order) + missing == promise.liters
     invariant is_backed(stacks, outlook, order, promise)
     invariant harms_no_other(old stacks, stacks, promises, outlook, order)
-    invariant same_wood(old stacks, stacks) and moves_no_older(old stacks, stacks, order)
+    invariant same_wood(old stacks, stacks)
+      and moves_only_newer(old stacks, stacks, promises, order, promise.rank)
 
     chain = find_chain(stacks, promises, outlook, order, promise, missing)
     for move in chain.moves {
       invariant held(stacks, order) + missing == promise.liters
       invariant is_backed(stacks, outlook, order, promise)
       invariant harms_no_other(old stacks, stacks, promises, outlook, order)
-      invariant same_wood(old stacks, stacks) and moves_no_older(old stacks, stacks, order)
+      invariant same_wood(old stacks, stacks)
+        and moves_only_newer(old stacks, stacks, promises, order, promise.rank)
 
       apply(edit stacks, move, chain.liters)
     }
@@ -140,9 +153,16 @@ data Move { order: OrderId, from: StackId, to: StackId }
 data Chain { moves: List<Move>, stack: StackId, liters: Liters }
 
 // Whether a move takes a newer order to a stack that suits it, if it has a day to keep.
-spec fn is_fair(move: Move, promises: Promises, outlook: Outlook, order: OrderId) -> Bool {
-  move.order > order
+spec fn is_fair(
+  move: Move,
+  promises: Promises,
+  outlook: Outlook,
+  order: OrderId,
+  rank: Int,
+) -> Bool {
+  move.order != order
     and promises.get(move.order) is some(promise)
+    and promise.rank > rank
     and (promise.day is none or outlook.suits(move.to, promise))
 }
 
@@ -165,7 +185,7 @@ fn find_chain(
 ) -> Chain {
   claim if succeeds {
     outlook.suits(result.stack, promise)
-      and every move in result.moves { is_fair(move, promises, outlook, order) }
+      and every move in result.moves { is_fair(move, promises, outlook, order, promise.rank) }
   }
 
   var queue = List<Chain>(), unreached = List<StackId>()
@@ -188,7 +208,7 @@ fn find_chain(
   while next < queue.size {
     invariant every chain in queue {
       outlook.suits(chain.stack, promise)
-        and every move in chain.moves { is_fair(move, promises, outlook, order) }
+        and every move in chain.moves { is_fair(move, promises, outlook, order, promise.rank) }
     }
 
     chain = copy queue[next]
@@ -201,18 +221,19 @@ fn find_chain(
     for other, liters in stacks[from].holds {
       invariant every queued in queue {
         outlook.suits(queued.stack, promise)
-          and every move in queued.moves { is_fair(move, promises, outlook, order) }
+          and every move in queued.moves { is_fair(move, promises, outlook, order, promise.rank) }
       }
 
-      if other <= order { continue }
+      if other == order { continue }
       theirs = promises.get(other) else panic("all wood is held for a promise")
+      if theirs.rank <= promise.rank { continue }
       reached = unreached.filter(to => can_move_to(to, theirs, outlook))
       if reached.is_empty() { continue }
       unreached.retain(to => not reached.has(to))
       for to in reached {
         invariant every queued in queue {
           outlook.suits(queued.stack, promise)
-            and every move in queued.moves { is_fair(move, promises, outlook, order) }
+            and every move in queued.moves { is_fair(move, promises, outlook, order, promise.rank) }
         }
 
         var moves = copy chain.moves

@@ -11,24 +11,22 @@ fn Puzzle.new(sizes: [Liters]) -> Puzzle {
 }
 
 // Each order counts as older than those that were served before it, so it may move any of them.
-fn order_for(day: Int) -> OrderId { 99 - day }
+fn rank_for(day: Int) -> Size { 99 - day }
 
 fn Puzzle.order(edit self, liters: Liters, suitable: [Int]) -> Bool {
   day = @outlook.end()
-  order = order_for(day)
+  order: OrderId = day
   for at, edit drying in @outlook.stacks {
     drying.readings.push(if suitable.has(at) { 200 } else { 201 })
   }
 
-  promise = Promise { species: :birch, limit: 20, liters, first_day: day, day }
+  promise = Promise { species: :birch, limit: 20, liters, rank: rank_for(day), first_day: day, day }
   @stacks = allocate(@stacks, @promises, @outlook, order, promise) catch _ { return false }
   @promises[order] = promise
   true
 }
 
-fn Puzzle.shares(self, day: Int) -> List<Liters> {
-  @stacks.map(stack => stack.held_for(order_for(day)))
-}
+fn Puzzle.shares(self, day: Int) -> List<Liters> { @stacks.map(stack => stack.held_for(day)) }
 
 test "an order is split only when no one stack has room" {
   var puzzle = Puzzle.new([3, 10, 10])

@@ -1,6 +1,6 @@
 // The new order book, which takes over from the Python module's reservations.
 import ./allocation {
-  Promises, allocate, harms_no_other, held, is_backed, moves_no_older, same_wood,
+  Promises, allocate, harms_no_other, held, is_backed, moves_only_newer, same_wood,
 }
 import ./outlook { Day, Outlook, Promise }
 import ./stack { OrderId, Stack, StackId }
@@ -20,7 +20,10 @@ pub type Book {
 
   // The orders that are yet to go out, oldest first.
   pub readonly promises: Promises = Map(),
+  next_rank: Size = 0,
 }
+  claim every _, promise in @promises { promise.rank < @next_rank }
+
   // An accepted order always has all of its wood set aside, and nobody else has any.
   claim is_whole(@stacks, @promises)
 
@@ -47,17 +50,14 @@ pub fn Book.add_stack(edit self, liters: Liters) {
   @stacks.push(Stack.new(liters))
 }
 
-// Promises a new order the earliest day that free wood allows, or refuses it and returns none.
+// Promises an order the earliest day that free wood allows, or refuses it and returns none. One
+// that was refused may be placed again.
 pub fn Book.place(edit self, order: OrderId, request: Request) -> Day? {
-  require @promises.all((other, _) => other < order)
+  require not @promises.has(order)
 
-  // A new order never pushes back a date already promised to someone else.
-  claim every other: OrderId {
-    if other != order { @promises.get(other) == (old @promises).get(other) }
-  }
-
-  // Nor does it touch the wood that their date depends on.
-  claim moves_no_older(old @stacks, @stacks, order)
+  // A new order never pushes back a date already promised to someone else. Nor does it touch the
+  // wood that their date depends on.
+  claim leaves_others(old self, self, order)
   claim identical(@outlook, old @outlook) and same_wood(old @stacks, @stacks)
 
   claim if result is none { identical(self, old self) }
@@ -72,16 +72,23 @@ pub fn Book.place(edit self, order: OrderId, request: Request) -> Day? {
       and promise.liters == request.volume.stacked_liters()
   }
 
+  // It's newer than every order that was promised before it, whenever those were placed.
+  claim if @promises.get(order) is some(promise) {
+    every _, other in old @promises { other.rank < promise.rank }
+  }
+
   asked = Promise {
     species: request.species,
     limit: request.limit,
     liters: request.volume.stacked_liters(),
+    rank: @next_rank,
     first_day: request.wanted.day_number(),
     day: none,
   }
 
   day = try schedule(edit @stacks, @promises, @outlook, order, asked)
   @promises[order] = Promise { ..asked, first_day: day, day }
+  @next_rank += 1
   day
 }
 
@@ -98,14 +105,16 @@ pub fn Book.cancel(edit self, order: OrderId) {
   @promises.retain((other, _) => other != order)
 }
 
-// Whether every other order has the promise that it had, and the same wood in the same stacks.
+// Whether an order has the promise that it had, and the same wood in the same stacks.
+pub spec fn keeps_order(before: Book, after: Book, order: OrderId) -> Bool {
+  after.promises.get(order) == before.promises.get(order)
+    and after.stacks.size == before.stacks.size
+    and every at, was in before.stacks { after.stacks[at].held_for(order) == was.held_for(order) }
+}
+
 pub spec fn leaves_others(before: Book, after: Book, order: OrderId) -> Bool {
-  after.stacks.size == before.stacks.size and every other: OrderId {
-    if other != order {
-      after.promises.get(other) == before.promises.get(other) and every at, was in before.stacks {
-        after.stacks[at].held_for(other) == was.held_for(other)
-      }
-    }
+  every other: OrderId {
+    if other != order { keeps_order(before, after, other) }
   }
 }
 
@@ -168,23 +177,32 @@ spec fn keeps_oldest(
   after: Promises,
   outlook: Outlook,
 ) -> Bool {
-  every order: Int {
-    if older_are_on_time(stacks_before, before, outlook, order) {
-      older_are_on_time(stacks_after, after, outlook, order)
-        and moves_no_older(stacks_before, stacks_after, order)
+  every rank: Int {
+    if older_are_on_time(stacks_before, before, outlook, rank) {
+      older_are_on_time(stacks_after, after, outlook, rank)
+        and moves_no_older(stacks_before, stacks_after, before, rank)
     }
   }
 }
 
-// Whether each order that's older than this one can keep its first day with its own wood.
+// Whether each order that's older than this rank has just the wood that it had, in the same stacks.
+spec fn moves_no_older(before: [Stack], after: [Stack], promises: Promises, rank: Int) -> Bool {
+  after.size == before.size and every at in 0..after.size {
+    every older, promise in promises {
+      if promise.rank < rank { after[at].held_for(older) == before[at].held_for(older) }
+    }
+  }
+}
+
+// Whether each order that's older than this rank can keep its first day with its own wood.
 spec fn older_are_on_time(
   stacks: [Stack],
   promises: Promises,
   outlook: Outlook,
-  order: Int,
+  rank: Int,
 ) -> Bool {
   every older, promise in promises {
-    if older < order {
+    if promise.rank < rank {
       promise.day == promise.first_day and is_backed(stacks, outlook, older, promise)
     }
   }
@@ -255,7 +273,8 @@ fn schedule(
   }
 
   claim harms_no_other(old stacks, stacks, promises, outlook, order)
-  claim same_wood(old stacks, stacks) and moves_no_older(old stacks, stacks, order)
+  claim same_wood(old stacks, stacks)
+    and moves_only_newer(old stacks, stacks, promises, order, promise.rank)
 
   spec is_safe =
     0 < promise.liters == held(old stacks, order) and is_backed(old stacks, outlook, order, promise)

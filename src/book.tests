@@ -143,6 +143,23 @@ test "the oldest order gets the spare dry wood" {
   expect book.day_of(0) == 1 and book.day_of(1) == 2
 }
 
+test "an order's age counts from its promise, and not from when it was first placed" {
+  var book = book_of([[300, 200, 200], [300, 200, 200]])
+  expect book.place(1, birch(1000)) == 1 and book.place(0, birch(1000, wanted: 2)) == 2
+  book.review(birch_outlook(1, [[210, 200], [200, 200]]))
+  expect book.day_of(1) == 1 and book.lots(0) == [Lot { stack: 0, liters: 1000 }]
+
+  book = book_of([[300, 200, 210], [300, 200, 200]])
+  expect book.place(1, birch(1000, wanted: 2)) == 2 and book.place(0, birch(1000)) == 1
+  book.review(birch_outlook(1, [[210, 200], [200, 200]]))
+  expect book.day_of(0) == 2 and book.lots(1) == [Lot { stack: 1, liters: 1000 }]
+
+  book = book_of([[300, 200], [300, 200], [300, 200]])
+  expect book.place(1, birch(1000)) == 1 and book.place(0, birch(1000)) == 1
+  book.review(birch_outlook(1, [[210, 200], [210, 200], [200, 200]]))
+  expect book.day_of(1) == 1 and book.day_of(0) == 2
+}
+
 test "an older order keeps its day on wood that a later one gives up" {
   var book = book_of([[300, 200], [300, 180]])
   book.add_stack(1000)
@@ -200,14 +217,16 @@ type Ahead = Int where 0 <= it <= 3
 data Wish { loads: Loads, limit: Tenths, wanted: Ahead }
 data Morning { readings: [[Tenths; 4]; 3], wishes: [Wish; 2] }
 
-// Whether these promises can all be kept, by Hall's theorem. One that's older than `served` keeps
-// what it holds, and a newer one with no day can wait on any stack.
+// Whether these promises can all be kept, by Hall's theorem. One that was made before `served`
+// keeps what it holds, and a newer one with no day can wait on any stack.
 fn can_keep(book: Book, promises: Promises, served: OrderId) -> Bool {
   for set in 0..8 {
     inside = [0, 1, 2].filter(at => (set >> at) % 2 == 1)
     var room = inside.sum(at => book.stacks[at].built - book.stacks[at].sold)
+    var is_older = true
     for order, promise in promises {
-      if order < served {
+      if order == served { is_older = false }
+      if is_older {
         room -= inside.sum(at => book.stacks[at].held_for(order))
       } else if promise.day is some(day) {
         needs_set = [0, 1, 2].all(at => {
@@ -244,12 +263,19 @@ test "whatever the weather, no order could have an earlier day" (mornings: [Morn
     for order, promise in book.promises { expect promise.day == earliest_day(book, order, promise) }
 
     for at, wish in morning.wishes {
-      order = 2 * today + at
+      order = 7 * (2 * today + at) % 10  // An order's number says nothing about its age.
       liters = 300 * wish.loads
       limit = Moisture.units(wish.limit)
       first_day = today + wish.wanted
-      expected =
-        earliest_day(book, order, Promise { species: :birch, limit, liters, first_day, day: none })
+      expected = earliest_day(book, order, Promise {
+        species: :birch,
+        limit,
+        liters,
+        rank: 0,
+        first_day,
+        day: none,
+      })
+
       expect book.place(order, birch(liters, limit, first_day)) == expected
     }
 

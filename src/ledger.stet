@@ -1,6 +1,6 @@
 // The new book's side of a season: the book, and a record of the orders that have left it.
 import time { Date }
-import ./allocation { moves_no_older, same_wood }
+import ./allocation { same_wood }
 import ./book { Book, Lot, keeps_terms, leaves_others, share }
 import ./booking { Booking }
 import ./outlook { Day, Outlook, Promise }
@@ -101,10 +101,7 @@ pub fn Ledger.place(edit self, request: Request) {
   claim was_answered(old @requests.size, first_day(self, old @requests.size))
 
   // A new order never pushes back a date already promised to someone else, or moves their wood.
-  claim moves_no_older(old @book.stacks, @book.stacks, old @requests.size)
-  claim every other in 0..old @requests.size {
-    @book.promises.get(other) == (old @book.promises).get(other)
-  }
+  claim leaves_others(old @book, @book, old @requests.size)
 
   _ = @book.place(@requests.size, request)
   @requests.push(request)

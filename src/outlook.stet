@@ -16,6 +16,9 @@ pub data Promise {
   limit: Moisture,
   liters: Liters,
 
+  // Orders are ranked as they're first promised, so an older one has a lower rank.
+  rank: Size,
+
   // The day that was first promised. The order never goes out before it.
   first_day: Day,
 
@@ -57,7 +60,7 @@ pub fn Outlook.end(self) -> Day {
 
 test "wood suits a promise at the limit itself, and only on days that are forecast" {
   outlook = Outlook { today: 10, stacks: [Drying { species: :birch, readings: [201, 200, 201] }] }
-  promise = Promise { species: :birch, limit: 20, liters: 1, first_day: 9, day: 11 }
+  promise = Promise { species: :birch, limit: 20, liters: 1, rank: 0, first_day: 9, day: 11 }
   expect outlook.suits(0, promise)
   expect not outlook.suits(0, Promise { ..promise, day: each(9, 10, 12, 13) })
   expect not outlook.suits(0, Promise { ..promise, day: none })

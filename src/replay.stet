@@ -1,8 +1,8 @@
 // Plays a season through the Python module and the new book, a day at a time. Both see the same
 // moisture, which is the module's, but each has its own copy of the wood to sell.
 import time { Date }
-import ./allocation { moves_no_older, same_wood }
-import ./book { Book, Lot }
+import ./allocation { same_wood }
+import ./book { Book, Lot, keeps_order }
 import ./booking { Booking, Outcome }
 import ./ledger {
   Ledger, date_of, fills, first_day, has_nothing_due, is_dry, is_report_of, is_same_day, taken,
@@ -372,12 +372,9 @@ fn Yards.place_orders(edit self, season: Season) {
 spec fn only_adds_orders(before: Ledger, after: Ledger) -> Bool {
   identical(after.book.outlook, before.book.outlook)
     and same_wood(before.book.stacks, after.book.stacks)
-    and moves_no_older(before.book.stacks, after.book.stacks, before.requests.size)
     and before.requests.is_prefix_of(after.requests)
     and (every order, closed in after.closed { closed == (before.closed.get(order) else none) })
-    and every order in 0..before.requests.size {
-      after.book.promises.get(order) == before.book.promises.get(order)
-    }
+    and every order in 0..before.requests.size { keeps_order(before.book, after.book, order) }
 }
 
 fn Yards.deliver_legacy(edit self) {

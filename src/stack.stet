@@ -1,7 +1,7 @@
 // One stack's account of its wood, in stacked liters.
 import ./wood { Liters }
 
-// Orders are numbered as they're placed, so an older one has a lower number.
+// Orders are numbered as they're placed. Which is older in the book goes by its promise's rank.
 pub type OrderId = Size
 pub type StackId = Size
 
