@@ -4,12 +4,16 @@ import ./book { Lot }
 
 pub type Delivery = made(Date) | expected(Date) | undated | cancelled(Date)
 
-// `promised` is the date that the customer was given when they ordered. A cancelled order has
+// `promised` is the date that the customer was first given. A cancelled order has
 // no lots.
 pub data Booking { promised: Date, delivery: Delivery, lots: List<Lot> }
 
-// What the two books made of one order. A none means that it was refused.
-pub data Outcome { legacy: Booking?, current: Booking? }
+// Where an order that has had no promise stands with the waiting list.
+pub type Wait = until(Date) | left(Date)
+
+// What the two books made of one order. One with no booking was never promised, and counts as
+// refused even if the new book put it on the waiting list.
+pub data Outcome { legacy: Booking?, current: Booking?, wait: Wait? = none }
 
 // Whether the customer would notice which book took the order, as NOTES.md words it.
 pub spec fn differs(outcome: Outcome) -> Bool {

@@ -1,8 +1,9 @@
-// The new book's side of a season: the book, and a record of the orders that have left it.
+// The new book's side of a season: the book, the waiting list, and a record of the orders that have
+// left the book.
 import time { Date }
 import ./allocation { same_wood }
-import ./book { Book, Lot, keeps_terms, leaves_others, share }
-import ./booking { Booking }
+import ./book { Book, Lot, keeps_order, keeps_terms, leaves_others, share }
+import ./booking { Booking, Wait }
 import ./outlook { Day, Outlook, Promise }
 import ./stack { OrderId, Stack, StackId }
 import ./wood { Liters, Request }
@@ -12,11 +13,19 @@ pub type Ledger {
   pub readonly book: Book,
   pub readonly requests: List<Request> = [],
 
-  // The orders that went out or were cancelled. This is none for one that was refused, or that's
-  // still in the book.
+  // The orders that went out or were cancelled. This is none for one that was never promised, or
+  // that's still in the book.
   pub readonly closed: List<Booking?> = [],
+
+  // This is none for an order that was never on the waiting list, or has been promised from it.
+  pub readonly waits: List<Wait?> = [],
 }
-  claim @closed.size == @requests.size
+  claim @closed.size == @requests.size and @waits.size == @requests.size
+
+  // An order that's on the waiting list, or has left it, has no promise and so no wood.
+  claim every order, wait in @waits {
+    if wait is not none { @closed[order] is none and not @book.promises.has(order) }
+  }
 
   // The book has each open order as the customer asked for it.
   claim every order, promise in @book.promises {
@@ -81,7 +90,7 @@ pub fn Ledger.add_stack(edit self, liters: Liters) {
   claim @book.stacks[old @book.stacks.size].built == liters
   claim same_wood(old @book.stacks, @book.stacks[..old @book.stacks.size])
   claim identical(@book.promises, old @book.promises)
-  claim @requests == old @requests and @closed == old @closed
+  claim @requests == old @requests and @closed == old @closed and @waits == old @waits
 
   @book.add_stack(liters)
 }
@@ -89,12 +98,13 @@ pub fn Ledger.add_stack(edit self, liters: Liters) {
 pub fn Ledger.review(edit self, take outlook: Outlook) {
   claim identical(@book.outlook, old outlook) and same_wood(old @book.stacks, @book.stacks)
   claim keeps_terms(old @book.promises, @book.promises)
-  claim @requests == old @requests and @closed == old @closed
+  claim @requests == old @requests and @closed == old @closed and @waits == old @waits
 
   @book.review(outlook)
 }
 
-pub fn Ledger.place(edit self, request: Request) {
+// If the book can't promise a new order that's willing to wait, it goes on the waiting list.
+pub fn Ledger.place(edit self, request: Request, wait_until: Date? = none) {
   claim @requests == old @requests + [request] and @closed == old @closed + [none]
   claim identical(@book.outlook, old @book.outlook) and same_wood(old @book.stacks, @book.stacks)
 
@@ -103,12 +113,71 @@ pub fn Ledger.place(edit self, request: Request) {
   // A new order never pushes back a date already promised to someone else, or moves their wood.
   claim leaves_others(old @book, @book, old @requests.size)
 
-  _ = @book.place(@requests.size, request)
+  claim @waits[..old @waits.size] == old @waits
+  claim if wait_until is some(last) and not @book.promises.has(old @requests.size) {
+    @waits[old @waits.size] == :until(last)
+  } else {
+    @waits[old @waits.size] is none
+  }
+
+  day = @book.place(@requests.size, request)
   @requests.push(request)
   @closed.push(none)
+  @waits.push(if day is none and wait_until is some(last) { :until(last) } else { none })
 }
 
-// Takes an order out of the book. Nothing changes if it was refused, or has gone out.
+// Tries each order on the waiting list, in the order that they were placed.
+pub fn Ledger.try_waiting_list(edit self) {
+  claim is_same_day(old self, self) and @closed == old @closed
+  claim every order in 0..@requests.size { is_tried_if_listed(old self, self, order) }
+
+  // Promising an order from the list never changes anyone else's date or stacks.
+  claim every order, _ in old @book.promises { keeps_order(old @book, @book, order) }
+
+  for order in 0..@requests.size {
+    invariant is_same_day(old self, self) and @closed == old @closed
+    invariant every done in 0..order { is_tried_if_listed(old self, self, done) }
+    invariant every later in order..@requests.size { is_left_alone(old self, self, later) }
+    invariant every other, _ in old @book.promises { keeps_order(old @book, @book, other) }
+
+    if @waits[order] is some(:until(last)) { @try_again(order, last) }
+  }
+}
+
+fn Ledger.try_again(edit self, order: OrderId, last: Date) {
+  proved require @waits.get(order) == some(some(:until(last)))
+  claim is_same_day(old self, self) and @closed == old @closed
+  claim is_tried_if_listed(old self, self, order) and leaves_others(old @book, @book, order)
+  claim every other in 0..@requests.size {
+    if other != order { is_left_alone(old self, self, other) }
+  }
+
+  if @book.place(order, @requests[order]) is not none {
+    @waits[order] = none
+  } else if last.day_number() == @book.outlook.today {
+    @waits[order] = :left(last)
+  }
+}
+
+// Whether a listed order was put to the book, and left the list only if that promised it a day or
+// was its last try.
+pub spec fn is_tried_if_listed(before: Ledger, after: Ledger, order: OrderId) -> Bool {
+  if before.waits.get(order) is some(some(:until(last))) {
+    was_answered(order, first_day(after, order))
+      and after.waits.get(order) is some(wait)
+      and if after.book.promises.has(order) {
+        wait is none
+      } else if last.day_number() == before.book.outlook.today {
+        wait == :left(last)
+      } else {
+        wait == :until(last)
+      }
+  } else {
+    is_left_alone(before, after, order)
+  }
+}
+
+// Takes an order off the waiting list, or out of the book. Nothing changes if it's in neither.
 pub fn Ledger.cancel(edit self, order: OrderId, today: Date) {
   require order < @requests.size
   claim is_same_day(old self, self) and is_cancelled(old self, self, order, today)
@@ -122,6 +191,7 @@ pub fn Ledger.cancel(edit self, order: OrderId, today: Date) {
     @book.stacks[at].free == was.free + was.held_for(order)
   }
 
+  if @waits[order] is some(:until(_)) { @waits[order] = :left(today) }
   promise = @book.promises.get(order) else return
   promised = date_of(promise.first_day)
   @book.cancel(order)
@@ -129,13 +199,18 @@ pub fn Ledger.cancel(edit self, order: OrderId, today: Date) {
 }
 
 pub spec fn is_cancelled(before: Ledger, after: Ledger, order: OrderId, today: Date) -> Bool {
+  if before.waits.get(order) is some(some(:until(_))) {
+    return after.waits.get(order) == some(some(:left(today)))
+  }
+
   promise = before.book.promises.get(order) else return is_left_alone(before, after, order)
   after.closed.get(order) is some(some(booking))
     and booking.promised.day_number() == promise.first_day
     and booking.delivery == :cancelled(today)
 }
 
-// Whether the book gave an order this day when it was placed, or for a none, refused it.
+// Whether the book gave an order this day when it was placed or tried again, or for a none, refused
+// it.
 pub spec fn was_answered(order: OrderId, day: Int?) -> Bool {
   any Book.place(_, placed, _) returned answer { placed == order and answer == day }
 }
@@ -202,6 +277,7 @@ pub spec fn is_sent_if_due(before: Ledger, after: Ledger, order: OrderId) -> Boo
 
 pub spec fn is_left_alone(before: Ledger, after: Ledger, order: OrderId) -> Bool {
   after.closed.get(order) == before.closed.get(order)
+    and after.waits.get(order) == before.waits.get(order)
     and after.book.promises.get(order) == before.book.promises.get(order)
 }
 
@@ -215,7 +291,7 @@ pub spec fn is_dry(lots: [Lot], request: Request, outlook: Outlook) -> Bool {
   }
 }
 
-// Where each order stands now. A none means that it was refused.
+// Where each order stands now. A none means that it was never promised.
 pub fn Ledger.bookings(self) -> List<Booking?> {
   claim is_report_of(result, self)
 

@@ -26,7 +26,8 @@ fn compare(options: Options) -> Text {
   )
   played = replay.play(given)
   journal = if options.journal { "{report.journal(given, played)}\n" } else { "" }
-  "{journal}{report.differences(given, played)}\n{report.unreserved(given, played)}"
+  waiting = report.waiting_list(given, played)
+  "{journal}{report.differences(given, played)}\n{waiting}{report.unreserved(given, played)}"
 }
 
 fn report_error(exit_code: u8, message: Str) -> u8 {

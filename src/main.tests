@@ -205,3 +205,93 @@ test "a cancellation after the season is bad input" with scenarios {
     expect run_command(all_files) == CommandResult { exit_code: 2, stderr }
   })
 }
+
+test "a listed order gets a new stack ahead of that day's orders" with scenarios {
+  stack_rows = "B1,birch,2026-06-03,5000,18,2026-06-03"
+  order_rows = """
+    Mari,2026-06-01,birch,6000,loose,20.0,,2026-06-30
+    Peeter,2026-06-01,birch,1000,stacked,20.0,,
+    Jaan,2026-06-03,birch,4000,stacked,20.0,,
+    """
+  in_june([june, june, june, june, june], stack_rows, "wait_until", order_rows, () => {
+    stdout = """
+      2026-06-01 Mari, 6000 l of loose birch at up to 20.0%
+          old: refused
+          new: on the waiting list until 2026-06-30
+      2026-06-01 Peeter, 1000 l of stacked birch at up to 20.0%
+          old: refused
+          new: refused
+      2026-06-03 B1 is built: 5000 l of birch at 18.0%
+      2026-06-03 B1 is moved under cover
+      2026-06-03 Mari, 6000 l of loose birch at up to 20.0%
+          old: refused
+          new: promised 2026-06-03, delivered 2026-06-03, from B1 (4000 l)
+      2026-06-03 Jaan, 4000 l of stacked birch at up to 20.0%
+          old: promised 2026-06-03, delivered 2026-06-03, from B1 (4000 l)
+          new: refused
+
+      Orders that differ from 2026-06-01 to 2026-06-05: 2 of 3
+
+      Mari
+        Ordered 2026-06-01, 6000 l of loose birch at up to 20.0%: dates and stacks differ
+          old: refused
+          new: promised 2026-06-03, delivered 2026-06-03, from B1 (4000 l)
+
+      Jaan
+        Ordered 2026-06-03, 4000 l of stacked birch at up to 20.0%: dates and stacks differ
+          old: promised 2026-06-03, delivered 2026-06-03, from B1 (4000 l)
+          new: refused
+
+      Left to sell:
+        B1: 1000 l of birch stacked, or 1500 l loose
+
+      """
+    expect run_command("--journal {all_files}") == CommandResult { stdout }
+  })
+}
+
+test "the list is tried in the order placed, up to each order's last day, and the rest are reported"
+    with scenarios {
+  stack_rows = "B1,birch,2026-06-04,5000,18,2026-06-04"
+  order_rows = """
+    Aino,2026-06-01,birch,1000,stacked,20.0,,2026-06-03
+    Saun,2026-06-01,birch,8000,stacked,20.0,,2026-08-31
+    Mari,2026-06-02,birch,3000,stacked,20.0,2026-09-01,2026-06-04
+    Jaan,2026-06-02,birch,3000,stacked,20.0,,2026-06-06
+    Liis,2026-06-03,birch,1500,loose,20.0,,2026-06-07
+    Ülo,2026-06-03,alder,500,stacked,20.0,,2026-06-07
+    """
+  in_june([june, june, june, june, june, june], stack_rows, "wait_until", order_rows, () => {
+    stdout = """
+      Orders that differ from 2026-06-01 to 2026-06-06: 2 of 6
+
+      Mari
+        Ordered 2026-06-02, 3000 l of stacked birch at up to 20.0%: dates and stacks differ
+          old: refused
+          new: promised 2026-09-01, expected 2026-09-01, from B1 (3000 l)
+
+      Liis
+        Ordered 2026-06-03, 1500 l of loose birch at up to 20.0%: dates and stacks differ
+          old: refused
+          new: promised 2026-06-04, delivered 2026-06-04, from B1 (1000 l)
+
+      Still on the waiting list:
+        Saun, 8000 l of stacked birch at up to 20.0%: ordered 2026-06-01, waits until 2026-08-31
+        Ülo, 500 l of stacked alder at up to 20.0%: ordered 2026-06-03, waits until 2026-06-07
+
+      Left to sell:
+        B1: 1000 l of birch stacked, or 1500 l loose
+
+      """
+    expect run_command(all_files) == CommandResult { stdout }
+  })
+}
+
+test "an order can't wait until the day that it's placed" with scenarios {
+  stack_rows = "B1,birch,2026-06-01,3000,18,2026-06-01"
+  order_rows = "Mari,2026-06-02,birch,1000,stacked,20.0,,2026-06-02"
+  in_june([june, june, june], stack_rows, "wait_until", order_rows, () => {
+    stderr = "firewood: the orders file: line 2: wait_until: must be later than placed\n"
+    expect run_command(all_files) == CommandResult { exit_code: 2, stderr }
+  })
+}

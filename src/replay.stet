@@ -3,7 +3,7 @@
 import time { Date }
 import ./allocation { same_wood }
 import ./book { Book, Lot, keeps_order }
-import ./booking { Booking, Outcome }
+import ./booking { Booking, Outcome, Wait }
 import ./ledger {
   Ledger, date_of, fills, first_day, has_nothing_due, is_dry, is_report_of, is_same_day, taken,
   was_answered,
@@ -67,10 +67,27 @@ pub fn play(season: Season) -> Replay {
     }
   }
 
-  // Each order is put to the book on its own day, and its answer is the date first promised.
+  // An order that's willing to wait is never just refused, and stays listed for as long as it
+  // asked.
+  claim if succeeds {
+    every order, outcome in result.outcomes {
+      heeds_wait(outcome.wait, outcome.current is not none, season.orders[order])
+        and if outcome.wait is some(:until(last)) {
+          last > season.last and season.orders[order].cancelled is none
+        }
+    }
+  }
+
+  // Each order is put to the book on its own day, and again only while it's willing to wait. The
+  // book's answer is the date first promised.
+  claim before Ledger.place(ledger, _, _) {
+    season.orders.get(ledger.requests.size) is some(row)
+      and row.placed.day_number() == ledger.book.outlook.today
+  }
+
   claim before Book.place(book, order, request) {
     season.orders.get(order) is some(row)
-      and row.placed.day_number() == book.outlook.today
+      and may_be_tried(row, book.outlook.today)
       and request == row.request()
   }
 
@@ -144,7 +161,9 @@ pub fn play(season: Season) -> Replay {
 
     invariant has_nothing_due(yards.ledger, season.first.day_number() + at - 1)
     invariant is_report_of(current_of(yards.outcomes), yards.ledger)
+    invariant wait_of(yards.outcomes) == yards.ledger.waits
     invariant has_cancelled_before(yards.ledger, season, season.first.day_number() + at)
+    invariant has_list_for(yards.ledger, season, season.first.day_number() + at)
     invariant every order, closed in yards.ledger.closed {
       if closed is some(booking) { went_out_dry(booking, yards.ledger.requests[order]) }
     }
@@ -153,9 +172,10 @@ pub fn play(season: Season) -> Replay {
     yards.build_and_cover(season)
     yards.cancel_orders(season)
 
-    // Existing promises get first call on the wood, before the day's new orders.
+    // Existing promises get first call on the wood, then the waiting list, and then new orders.
     stacks = season.stacks[..yards.ledger.book.stacks.size]
     yards.ledger.review(read_outlook(edit yards.legacy, stacks, yards.today))
+    yards.ledger.try_waiting_list()
     yards.place_orders(season)
     yards.deliver_legacy()
     yards.ledger.send_due()
@@ -171,6 +191,8 @@ pub fn play(season: Season) -> Replay {
 }
 
 spec fn current_of(outcomes: [Outcome]) -> [Booking?] { outcomes.map(outcome => outcome.current) }
+
+spec fn wait_of(outcomes: [Outcome]) -> [Wait?] { outcomes.map(outcome => outcome.wait) }
 
 // Whether a delivery's wood suited the order, by what Python said of it on the day that it left.
 spec fn went_out_dry(booking: Booking, request: Request) -> Bool {
@@ -200,8 +222,32 @@ spec fn has_cancelled_before(ledger: Ledger, season: Season, day: Int) -> Bool {
 spec fn has_heeded(ledger: Ledger, order: OrderId, row: OrderRow, day: Int) -> Bool {
   (if ledger.closed.get(order) is some(some(booking)) { heeds_cancellation(booking, row) })
     and if row.cancelled is some(date) and date.day_number() < day {
-      not ledger.book.promises.has(order)
+      not ledger.book.promises.has(order) and ledger.waits.get(order) is not some(some(:until(_)))
     }
+}
+
+// Whether an order has waited as its row says: until it was promised or cancelled, or its last day.
+spec fn heeds_wait(wait: Wait?, is_promised: Bool, row: OrderRow) -> Bool {
+  last = row.wait_until else return wait is none
+  match wait {
+    none => is_promised
+    some(:until(date)) => not is_promised and date == last
+    some(:left(date)) => not is_promised
+      and date.day_number() == min(last.day_number(), (row.cancelled else last).day_number())
+  }
+}
+
+// Whether each order has waited as its row says, and those on the list are willing to on this day.
+spec fn has_list_for(ledger: Ledger, season: Season, day: Int) -> Bool {
+  ledger.waits.size <= season.orders.size and every order, wait in ledger.waits {
+    heeds_wait(wait, first_day(ledger, order) is not none, season.orders[order])
+      and if wait is some(:until(last)) { last.day_number() >= day }
+  }
+}
+
+spec fn may_be_tried(row: OrderRow, day: Int) -> Bool {
+  row.placed.day_number() <= day <= (row.wait_until else row.placed).day_number()
+    and if row.cancelled is some(cancelled) { day < cancelled.day_number() }
 }
 
 // The day that the module has been brought to.
@@ -237,14 +283,10 @@ fn Yards.build_and_cover(edit self, season: Season) {
   proved require has_stacks_before(@ledger, season, @today.day_number())
   claim if succeeds { has_stacks_before(@ledger, season, @today.day_number() + 1) }
   claim if succeeds { has_covered(season.stacks, @today) }
-  claim @today == old @today
-    and @ledger.requests == old @ledger.requests
-    and @ledger.closed == old @ledger.closed
+  claim @today == old @today and has_same_orders(old @ledger, @ledger)
 
   for stack, row in season.stacks {
-    invariant @today == old @today
-      and @ledger.requests == old @ledger.requests
-      and @ledger.closed == old @ledger.closed
+    invariant @today == old @today and has_same_orders(old @ledger, @ledger)
     invariant has_covered(season.stacks[..stack], @today)
     invariant @ledger.book.stacks.size <= season.stacks.size
     invariant every at, other in season.stacks {
@@ -269,6 +311,13 @@ fn Yards.build_and_cover(edit self, season: Season) {
   }
 }
 
+spec fn has_same_orders(before: Ledger, after: Ledger) -> Bool {
+  after.requests == before.requests
+    and after.closed == before.closed
+    and after.waits == before.waits
+    and identical(after.book.promises, before.book.promises)
+}
+
 spec fn has_covered(stacks: [StackRow], today: Date) -> Bool {
   every at, row in stacks {
     if row.covered == today { Legacy.cover(stack: at) called }
@@ -278,6 +327,8 @@ spec fn has_covered(stacks: [StackRow], today: Date) -> Bool {
 fn Yards.cancel_orders(edit self, season: Season) {
   proved require has_orders_before(@ledger.requests, season, @today.day_number())
   proved require has_cancelled_before(@ledger, season, @today.day_number())
+  proved require has_list_for(@ledger, season, @today.day_number())
+  claim has_list_for(@ledger, season, @today.day_number())
   claim if succeeds {
     has_cancelled_before(@ledger, season, @today.day_number() + 1)
   }
@@ -286,6 +337,7 @@ fn Yards.cancel_orders(edit self, season: Season) {
 
   for order, row in season.orders {
     invariant @today == old @today and only_cancels(old @ledger, @ledger)
+    invariant has_list_for(@ledger, season, @today.day_number())
     invariant every at, other in season.orders {
       has_heeded(@ledger, at, other, @today.day_number() + if at < order { 1 } else { 0 })
     }
@@ -334,9 +386,12 @@ spec fn is_forecast(stack: Int, drying: Drying) -> Bool {
 
 fn Yards.place_orders(edit self, season: Season) {
   proved require has_orders_before(@ledger.requests, season, @today.day_number())
+  proved require has_list_for(@ledger, season, @today.day_number() + 1)
   claim if succeeds {
     has_orders_before(@ledger.requests, season, @today.day_number() + 1)
   }
+
+  claim has_list_for(@ledger, season, @today.day_number() + 1)
 
   claim @today == old @today and only_adds_orders(old @ledger, @ledger)
   claim every order in old @ledger.requests.size..@ledger.requests.size {
@@ -345,6 +400,7 @@ fn Yards.place_orders(edit self, season: Season) {
 
   for order, row in season.orders {
     invariant @today == old @today and only_adds_orders(old @ledger, @ledger)
+    invariant has_list_for(@ledger, season, @today.day_number() + 1)
     invariant every done in old @ledger.requests.size..@ledger.requests.size {
       was_answered(done, first_day(@ledger, done))
     }
@@ -364,7 +420,7 @@ fn Yards.place_orders(edit self, season: Season) {
       lots: [Lot { stack: reserved.stack, liters: reserved.liters }],
     }))
 
-    @ledger.place(row.request())
+    @ledger.place(row.request(), row.wait_until)
   }
 }
 
@@ -373,6 +429,7 @@ spec fn only_adds_orders(before: Ledger, after: Ledger) -> Bool {
   identical(after.book.outlook, before.book.outlook)
     and same_wood(before.book.stacks, after.book.stacks)
     and before.requests.is_prefix_of(after.requests)
+    and before.waits.is_prefix_of(after.waits)
     and (every order, closed in after.closed { closed == (before.closed.get(order) else none) })
     and every order in 0..before.requests.size { keeps_order(before.book, after.book, order) }
 }
@@ -392,13 +449,15 @@ fn Yards.deliver_legacy(edit self) {
 
 fn Yards.note_changes(edit self) {
   claim is_report_of(current_of(@outcomes), @ledger) and identical(@ledger, old @ledger)
+  claim wait_of(@outcomes) == @ledger.waits
 
   bookings = @ledger.bookings()
   var outcomes = List<Outcome>()
   for order, current in bookings {
     invariant current_of(outcomes) == bookings[..order]
+    invariant wait_of(outcomes) == @ledger.waits[..order]
 
-    outcome = Outcome { legacy: @legacy_bookings[order], current }
+    outcome = Outcome { legacy: @legacy_bookings[order], current, wait: @ledger.waits[order] }
     if @outcomes.get(order) != outcome { @journal.push((@today, :order(order, outcome))) }
     outcomes.push(outcome)
   }

@@ -89,6 +89,19 @@ fn difference(outcome: Outcome) -> Str? {
   }
 }
 
+// The orders that end the season on the waiting list, and a blank line. It's empty if none do.
+pub fn waiting_list(season: Season, played: Replay) -> Text {
+  var lines = ""
+  for order, outcome in played.outcomes {
+    some(:until(last)) = outcome.wait else continue
+    row = season.orders[order]
+    dates = "ordered {row.placed}, waits until {last}"
+    lines.add("  {safe(row.customer)}, {describe_order(row)}: {dates}\n")
+  }
+
+  if lines.is_empty() { "" } else { "Still on the waiting list:\n{lines}\n" }
+}
+
 // The wood that the new book has left to sell, in both measures.
 pub fn unreserved(season: Season, played: Replay) -> Text {
   var lines = ""
@@ -123,7 +136,12 @@ fn describe_event(season: Season, event: Event) -> Text {
 
 fn describe_outcome(season: Season, outcome: Outcome) -> Text {
   legacy = describe_booking(season, outcome.legacy)
-  current = describe_booking(season, outcome.current)
+  current = match outcome.wait {
+    some(:until(date)) => "on the waiting list until {date}"
+    some(:left(date)) => "left the waiting list {date}"
+    none => describe_booking(season, outcome.current)
+  }
+
   "    old: {legacy}\n    new: {current}\n"
 }
 

@@ -34,6 +34,7 @@ pub data OrderRow {
   measure: Measure,
   max_moisture_percent: Moisture,
   wanted: YardDate?,
+  wait_until: YardDate?,
   cancelled: YardDate?,
 }
 
@@ -70,6 +71,9 @@ pub type Season {
     if row.covered is some(covered) { row.built <= covered <= @last }
   }
   claim every row in @orders { @first <= row.placed <= @last }
+  claim every row in @orders {
+    if row.wait_until is some(last) { row.placed < last }
+  }
   claim every row in @orders {
     if row.cancelled is some(cancelled) { row.placed < cancelled <= @last }
   }
@@ -131,10 +135,14 @@ fn Season.read_stacks(self, text: Str) -> List<StackRow> {
 
 fn Season.read_orders(self, text: Str) -> List<OrderRow> {
   var orders = List<OrderRow>()
-  for (line, row) in read_rows<OrderRow>(:orders, text, ["cancelled"]) {
+  for (line, row) in read_rows<OrderRow>(:orders, text, ["wait_until", "cancelled"]) {
     @check_has_weather(:orders, line, row.placed)
     if row.wanted is some(wanted) and wanted < row.placed {
       fail bad_line(:orders, line, "it's wanted before it's placed")
+    }
+
+    if row.wait_until is some(last) and last <= row.placed {
+      fail bad_line(:orders, line, "wait_until: must be later than placed")
     }
 
     if row.cancelled is some(cancelled) {

@@ -51,6 +51,11 @@ fn problem_in(column: Str, date: Str) -> Text {
 }
 
 test problem_in {
+  "wait_until", ""            => "none"
+  "wait_until", "2026-05-02"  => "none"
+  "wait_until", "2030-01-01"  => "none"
+  "wait_until", "2026-05-01"  => "line 2: wait_until: must be later than placed"
+  "wait_until", "2026-04-30"  => "line 2: wait_until: must be later than placed"
   "cancelled", ""             => "none"
   "cancelled", " 2026-05-02 " => "none"
   "cancelled", "2026-05-01"   => "line 2: cancelled: must be later than placed"
@@ -59,7 +64,7 @@ test problem_in {
 }
 
 test "an optional column that isn't a date is refused with its line and column" {
-  column = "cancelled"
+  column = each("wait_until", "cancelled")
   expect problem_in(column, each("yes", "2026-02-30")).starts_with("line 2: {column}: ")
 }
 
