@@ -25,6 +25,7 @@ pub data SomeOrder {
   measure: Measure,
   limit: Percent,
   wait: Offset,
+  wait_until: Soon?,
   cancelled: Soon?,
 }
 
@@ -69,11 +70,15 @@ fn SomeOrder.date_cell(self, days_later: Int?) -> Text {
 }
 
 pub fn SomeSeason.orders_file(self) -> Text {
-  var file = samples.orders_header_with("cancelled")
+  var file = samples.orders_header_with("wait_until,cancelled")
   for order in @orders {
     wood = "{order.species},{100 * order.size},{order.measure},{order.limit}"
     cancelled = if @has_cancellations { order.cancelled } else { none }
-    dates = [order.date_cell(order.wait), order.date_cell(cancelled)]
+    dates = [
+      order.date_cell(order.wait),
+      order.date_cell(order.wait_until),
+      order.date_cell(cancelled),
+    ]
     file.add("Mari,{after(order.placed)},{wood},{dates.join(",")}\n")
   }
 

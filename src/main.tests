@@ -3,6 +3,7 @@ import server/scenarios { CommandResult, run_command, start_command }
 import ./old_yard { Legacy }
 import ./samples { april, august, july, june, may, wet }
 
+const downpour = "10,100,40"
 const all_files = "weather stacks orders"
 const stacks = "Open,birch,2026-04-01,5000,45,\nShed,birch,2026-04-01,5000,45,2026-05-01"
 const orders = """
@@ -293,5 +294,210 @@ test "an order can't wait until the day that it's placed" with scenarios {
   in_june([june, june, june], stack_rows, "wait_until", order_rows, () => {
     stderr = "firewood: the orders file: line 2: wait_until: must be later than placed\n"
     expect run_command(all_files) == CommandResult { exit_code: 2, stderr }
+  })
+}
+
+test "cancelled wood goes to a delayed order, then the list, and then a new order" with scenarios {
+  stack_rows = """
+    Shed,birch,2026-06-01,4000,17,2026-06-01
+    Open,birch,2026-06-01,2000,20,
+    """
+  order_rows = """
+    Kadri,2026-06-01,birch,4000,stacked,20.0,2026-09-01,,2026-06-04
+    Mari,2026-06-01,birch,2000,stacked,20.0,2026-06-04,,
+    Jaan,2026-06-02,birch,2000,stacked,20.0,,2026-06-30,
+    Liis,2026-06-04,birch,2000,stacked,20.0,,,
+    """
+  in_june(
+    [june, downpour, june, june, june, june],
+    stack_rows,
+    "wait_until,cancelled",
+    order_rows,
+    () => {
+      stdout = """
+        2026-06-01 Shed is built: 4000 l of birch at 17.0%
+        2026-06-01 Shed is moved under cover
+        2026-06-01 Open is built: 2000 l of birch at 20.0%
+        2026-06-01 Kadri, 4000 l of stacked birch at up to 20.0%
+            old: promised 2026-09-01, expected 2026-09-01, from Shed (4000 l)
+            new: promised 2026-09-01, expected 2026-09-01, from Shed (4000 l)
+        2026-06-01 Mari, 2000 l of stacked birch at up to 20.0%
+            old: promised 2026-06-04, expected 2026-06-04, from Open (2000 l)
+            new: promised 2026-06-04, expected 2026-06-04, from Open (2000 l)
+        2026-06-02 Jaan, 2000 l of stacked birch at up to 20.0%
+            old: refused
+            new: on the waiting list until 2026-06-30
+        2026-06-03 Mari, 2000 l of stacked birch at up to 20.0%
+            old: promised 2026-06-04, expected 2026-06-04, from Open (2000 l)
+            new: promised 2026-06-04, expected 2026-06-09, from Open (2000 l)
+        2026-06-04 Kadri, 4000 l of stacked birch at up to 20.0%
+            old: promised 2026-09-01, cancelled 2026-06-04
+            new: promised 2026-09-01, cancelled 2026-06-04
+        2026-06-04 Mari, 2000 l of stacked birch at up to 20.0%
+            old: promised 2026-06-04, waiting with no date, from Open (2000 l)
+            new: promised 2026-06-04, delivered 2026-06-04, from Shed (2000 l)
+        2026-06-04 Jaan, 2000 l of stacked birch at up to 20.0%
+            old: refused
+            new: promised 2026-06-04, delivered 2026-06-04, from Shed (2000 l)
+        2026-06-04 Liis, 2000 l of stacked birch at up to 20.0%
+            old: promised 2026-06-04, delivered 2026-06-04, from Shed (2000 l)
+            new: promised 2026-06-09, expected 2026-06-09, from Open (2000 l)
+
+        Orders that differ from 2026-06-01 to 2026-06-06: 3 of 4
+
+        Mari
+          Ordered 2026-06-01, 2000 l of stacked birch at up to 20.0%: dates and stacks differ
+            old: promised 2026-06-04, waiting with no date, from Open (2000 l)
+            new: promised 2026-06-04, delivered 2026-06-04, from Shed (2000 l)
+
+        Jaan
+          Ordered 2026-06-02, 2000 l of stacked birch at up to 20.0%: dates and stacks differ
+            old: refused
+            new: promised 2026-06-04, delivered 2026-06-04, from Shed (2000 l)
+
+        Liis
+          Ordered 2026-06-04, 2000 l of stacked birch at up to 20.0%: dates and stacks differ
+            old: promised 2026-06-04, delivered 2026-06-04, from Shed (2000 l)
+            new: promised 2026-06-09, expected 2026-06-09, from Open (2000 l)
+
+        No wood is left to sell.
+
+        """
+      expect run_command("--journal {all_files}") == CommandResult { stdout }
+    },
+  )
+}
+
+test "an order from the list can't move one that was placed later but promised first"
+    with scenarios {
+  stack_rows = """
+    Shed,birch,2026-06-01,3000,17,2026-06-01
+    Open,birch,2026-06-03,3000,20,
+    Roof,birch,2026-06-03,2000,17,2026-06-03
+    """
+  order_rows = """
+    Mari,2026-06-01,birch,5000,stacked,20.0,2026-06-06,2026-06-04
+    Jaan,2026-06-02,birch,3000,stacked,20.0,2026-09-01,
+    """
+  in_june([june, june, june, downpour, june, june], stack_rows, "wait_until", order_rows, () => {
+    stdout = """
+      2026-06-01 Shed is built: 3000 l of birch at 17.0%
+      2026-06-01 Shed is moved under cover
+      2026-06-01 Mari, 5000 l of stacked birch at up to 20.0%
+          old: refused
+          new: on the waiting list until 2026-06-04
+      2026-06-02 Jaan, 3000 l of stacked birch at up to 20.0%
+          old: promised 2026-09-01, expected 2026-09-01, from Shed (3000 l)
+          new: promised 2026-09-01, expected 2026-09-01, from Shed (3000 l)
+      2026-06-03 Open is built: 3000 l of birch at 20.0%
+      2026-06-03 Roof is built: 2000 l of birch at 17.0%
+      2026-06-03 Roof is moved under cover
+      2026-06-03 Mari, 5000 l of stacked birch at up to 20.0%
+          old: refused
+          new: promised 2026-06-06, expected 2026-06-06, from Open (3000 l) and Roof (2000 l)
+      2026-06-05 Mari, 5000 l of stacked birch at up to 20.0%
+          old: refused
+          new: promised 2026-06-06, expected 2026-06-11, from Open (3000 l) and Roof (2000 l)
+
+      Orders that differ from 2026-06-01 to 2026-06-06: 1 of 2
+
+      Mari
+        Ordered 2026-06-01, 5000 l of stacked birch at up to 20.0%: dates and stacks differ
+          old: refused
+          new: promised 2026-06-06, expected 2026-06-11, from Open (3000 l) and Roof (2000 l)
+
+      No wood is left to sell.
+
+      """
+    expect run_command("--journal {all_files}") == CommandResult { stdout }
+  })
+}
+
+test "a roof or a day's more forecast can promise a listed order, unless it's cancelled"
+    with scenarios {
+  stack_rows = """
+    B1,birch,2026-06-01,3000,18,2026-06-01
+    A1,alder,2026-06-01,3000,30,2026-06-03
+    """
+  order_rows = """
+    Mari,2026-06-01,birch,2000,stacked,22.0,2027-06-05,2026-06-30,
+    Jaan,2026-06-01,alder,3000,stacked,15.5,,2026-06-30,2026-06-03
+    Liis,2026-06-02,alder,3000,stacked,15.5,,2026-06-30,
+    """
+  in_june([june, june, june, june, june], stack_rows, "wait_until,cancelled", order_rows, () => {
+    stdout = """
+      2026-06-01 B1 is built: 3000 l of birch at 18.0%
+      2026-06-01 B1 is moved under cover
+      2026-06-01 A1 is built: 3000 l of alder at 30.0%
+      2026-06-01 Mari, 2000 l of stacked birch at up to 22.0%
+          old: refused
+          new: on the waiting list until 2026-06-30
+      2026-06-01 Jaan, 3000 l of stacked alder at up to 15.5%
+          old: refused
+          new: on the waiting list until 2026-06-30
+      2026-06-02 Liis, 3000 l of stacked alder at up to 15.5%
+          old: refused
+          new: on the waiting list until 2026-06-30
+      2026-06-03 A1 is moved under cover
+      2026-06-03 Jaan, 3000 l of stacked alder at up to 15.5%
+          old: refused
+          new: left the waiting list 2026-06-03
+      2026-06-03 Liis, 3000 l of stacked alder at up to 15.5%
+          old: refused
+          new: promised 2027-04-24, expected 2027-04-24, from A1 (3000 l)
+      2026-06-04 Mari, 2000 l of stacked birch at up to 22.0%
+          old: refused
+          new: promised 2027-06-05, expected 2027-06-05, from B1 (2000 l)
+
+      Orders that differ from 2026-06-01 to 2026-06-05: 2 of 3
+
+      Mari
+        Ordered 2026-06-01, 2000 l of stacked birch at up to 22.0%: dates and stacks differ
+          old: refused
+          new: promised 2027-06-05, expected 2027-06-05, from B1 (2000 l)
+
+      Liis
+        Ordered 2026-06-02, 3000 l of stacked alder at up to 15.5%: dates and stacks differ
+          old: refused
+          new: promised 2027-04-24, expected 2027-04-24, from A1 (3000 l)
+
+      Left to sell:
+        B1: 1000 l of birch stacked, or 1500 l loose
+
+      """
+    expect run_command("--journal {all_files}") == CommandResult { stdout }
+  })
+}
+
+test "the report tells of an order that only the old module took, and that left the list"
+    with scenarios {
+  stack_rows = "B1,birch,2026-06-01,1000,18,2026-06-01"
+  order_rows = """
+    Mari,2026-06-01,birch,1500,loose,20,2026-09-01,,2026-06-04
+    Jaan,2026-06-01,birch,1000,stacked,20,2026-09-01,2026-06-02,2026-06-03
+    "Ülo\nSaar",2026-06-02,alder,1,loose,20,,2026-06-05,
+    """
+  in_june([june, june, june, june], stack_rows, "wait_until,cancelled", order_rows, () => {
+    stdout = """
+      Orders that differ from 2026-06-01 to 2026-06-04: 2 of 3
+
+      Mari
+        Ordered 2026-06-01, 1500 l of loose birch at up to 20.0%: dates differ
+          old: refused
+          new: promised 2026-09-01, cancelled 2026-06-04
+
+      Jaan
+        Ordered 2026-06-01, 1000 l of stacked birch at up to 20.0%: dates differ
+          old: promised 2026-09-01, cancelled 2026-06-03
+          new: left the waiting list 2026-06-02
+
+      Still on the waiting list:
+        Ülo\u{fffd}Saar, 1 l of loose alder at up to 20.0%: ordered 2026-06-02, waits until 2026-06-05
+
+      Left to sell:
+        B1: 1000 l of birch stacked, or 1500 l loose
+
+      """
+    expect run_command(all_files) == CommandResult { stdout }
   })
 }

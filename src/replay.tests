@@ -224,3 +224,63 @@ test "in any season, the old module's dates and stacks are recorded exactly, day
     }
   }
 }
+
+// The first day on which this free wood would fill an order, by the forecast on one morning.
+fn day_for(season: Season, row: OrderRow, free: [Int], today: Date) -> Date? {
+  liters = if row.measure is :loose { (2 * row.liters + 2) / 3 } else { row.liters }
+  var dry = List.filled(367, 0)
+  for stack, built in season.stacks {
+    if built.built > today or built.species != row.species { continue }
+    for ahead, reading in pile_on(season, stack, today).forecast(today) {
+      if reading <= row.max_moisture_percent.units { dry[ahead] += free[stack] }
+    }
+  }
+
+  wait = max(time.days_between(today, row.wanted else today), 0)
+  today.plus_days(wait + try dry[wait..].find_where(enough => enough >= liters))
+}
+
+// What's free when it's an order's turn: all that isn't sold, promised on an earlier day, or
+// promised today to an order that was placed before it.
+fn free_for(season: Season, order: OrderId, morning: [Outcome], evening: [Outcome]) -> List<Int> {
+  var free = season.stacks.map(row => Int(row.stacked_liters))
+  for other, outcome in evening {
+    booking = outcome.current else continue
+    if other < order or morning.get(other)?.current is not none {
+      for lot in booking.lots { free[lot.stack] -= lot.liters }
+    }
+  }
+
+  free
+}
+
+test "in any season, new and listed orders take their turns at the free wood, day by day" (
+  some_season: SomeSeason,
+) {
+  set_time_limit(300s)  // Every run replays three months in Python.
+  season = some_season.read()
+  replay = play(season)
+  var morning = List<Outcome>()
+  for today in season.first.through(season.last) {
+    told = List.filled_by(season.orders.size, order => last_told(replay, order, today))
+    evening = told.filter_map(outcome => outcome)
+    for order, outcome in evening {
+      row = season.orders[order]
+      if morning.get(order) is some(was) and was.wait is not some(:until(_)) {
+        expect outcome.wait == was.wait and outcome.current?.promised == was.current?.promised
+      } else if row.cancelled == today {
+        expect outcome.wait == :left(today) and outcome.current is none
+      } else {
+        promised = day_for(season, row, free_for(season, order, morning, evening), today)
+        expect outcome.current?.promised == promised
+        if promised is none and row.wait_until is some(last) {
+          expect outcome.wait == if today < last { :until(last) } else { :left(last) }
+        } else {
+          expect outcome.wait is none
+        }
+      }
+    }
+
+    morning = evening
+  }
+}
