@@ -85,12 +85,14 @@ class Yard:
         self.stacks = []
         self.reservations = {}
         self._normal_steps = {}
+        self._forecasts = {}
 
     def build(self, species, liters, moisture):
         self.stacks.append(Stack(species, liters, moisture))
 
     def cover(self, number):
         self.stacks[number].covered = True
+        self._forecasts.clear()
 
     def advance(self, weather):
         """Puts every stack through today's weather, and moves on to tomorrow."""
@@ -99,15 +101,19 @@ class Yard:
             stack.moisture = stack.moisture * kept + added
         self.today += ONE_DAY
         self._normal_steps.clear()
+        self._forecasts.clear()
 
     def forecast(self, number):
         """A stack's reading today, and on each day of the year ahead if the weather is normal."""
+        if number in self._forecasts:
+            return self._forecasts[number]
         stack = self.stacks[number]
         moisture = stack.moisture
         readings = [reading(moisture)]
         for kept, added in self._steps_ahead(stack.species, stack.covered):
             moisture = moisture * kept + added
             readings.append(reading(moisture))
+        self._forecasts[number] = readings
         return readings
 
     def reserve(self, order, species, liters, loose, limit, wanted):
@@ -118,12 +124,13 @@ class Yard:
         """
         if loose:
             liters = (liters * STACKED_PER_TEN_LOOSE + 9) // 10
+        wait = max((wanted - self.today).days, 0)
         for number, stack in enumerate(self.stacks):
             if stack.species != species or stack.unreserved < liters:
                 continue
-            for ahead, moisture in enumerate(self.forecast(number)):
-                day = self.today + ONE_DAY * ahead
-                if moisture <= limit and day >= wanted:
+            for ahead, moisture in enumerate(self.forecast(number)[wait:], wait):
+                if moisture <= limit:
+                    day = self.today + ONE_DAY * ahead
                     stack.unreserved -= liters
                     self.reservations[order] = Reservation(number, liters, limit, day)
                     return self.reservations[order]

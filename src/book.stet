@@ -3,6 +3,7 @@ import ./allocation {
   Promises, allocate, harms_no_other, held, is_backed, moves_only_newer, same_wood,
 }
 import ./outlook { Day, Outlook, Promise }
+import ./room { first_day_with_room }
 import ./stack { OrderId, Stack, StackId }
 import ./wood { Liters, Request }
 
@@ -86,8 +87,13 @@ pub fn Book.place(edit self, order: OrderId, request: Request) -> Day? {
     day: none,
   }
 
-  day = try schedule(edit @stacks, @promises, @outlook, order, asked)
-  @promises[order] = Promise { ..asked, first_day: day, day }
+  day = try first_day_with_room(@stacks, @outlook, asked)
+  promise = Promise { ..asked, first_day: day, day }
+  @stacks = allocate(@stacks, @promises, @outlook, order, promise) catch _ {
+    panic("there's enough free wood on that day")
+  }
+
+  @promises[order] = promise
   @next_rank += 1
   day
 }

@@ -46,6 +46,12 @@ test "an order is refused if the forecast has nothing for it" {
   expect empty.place(0, birch(1)) is none
 }
 
+test "free wood is counted without overflow, however much there is" {
+  var book = Book.new(birch_outlook(0, List.filled(200, [200])))
+  for _ in 0..200 { book.add_stack(1 << 56) }
+  expect book.place(0, birch(1 << 56)) == 0
+}
+
 test "a stack fills half as much again in loose orders" {
   var book = book_of([[200]])
   expect book.place(0, Request { ..birch(1), volume: Volume { liters: 1501, measure: :loose } })
