@@ -2,9 +2,9 @@
 //
 // This is a maximum flow, found by shortest augmenting paths. So if there's any way to serve the
 // order, and leave the older ones their wood and the newer ones their days, it's found.
-import ./outlook { Outlook, Promise }
+import ./outlook { Day, Outlook, Promise }
 import ./stack { OrderId, Stack, StackId }
-import ./wood { Liters }
+import ./wood { Liters, Moisture, Species }
 
 pub type Promises = Map<OrderId, Promise>
 
@@ -204,7 +204,8 @@ fn find_chain(
     queue.push(chain)
   }
 
-  var next = 0
+  // Orders with the same needs can move to the same stacks, so only the first reaches any.
+  var next = 0, needs_seen = Set<(Species, Moisture, Day?)>()
   while next < queue.size {
     invariant every chain in queue {
       outlook.suits(chain.stack, promise)
@@ -227,6 +228,7 @@ fn find_chain(
       if other == order { continue }
       theirs = promises.get(other) else panic("all wood is held for a promise")
       if theirs.rank <= promise.rank { continue }
+      if not needs_seen.add((theirs.species, theirs.limit, theirs.day)) { continue }
       reached = unreached.filter(to => can_move_to(to, theirs, outlook))
       if reached.is_empty() { continue }
       unreached.retain(to => not reached.has(to))

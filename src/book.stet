@@ -286,7 +286,8 @@ fn schedule(
     0 < promise.liters == held(old stacks, order) and is_backed(old stacks, outlook, order, promise)
   claim if is_safe and promise.day is some(promised) { result is some(day) and day <= promised }
 
-  var could_help = List<StackId>.filled_by(stacks.size, at => at)
+  is_usable = stacks.map(stack => has_wood_for(stack, promises, promise.rank))
+  var could_help = List<StackId>.filled_by(stacks.size, at => at).filter(at => is_usable[at])
   for day in max(outlook.today, promise.first_day)..outlook.end() {
     invariant identical(stacks, old stacks)
     invariant if is_safe and promise.day is some(promised) { day <= promised }
@@ -296,7 +297,7 @@ fn schedule(
 
     // A day that doesn't work out may have moved others first, so each is tried on a copy.
     stacks = allocate(copy stacks, promises, outlook, order, trial) catch shortage {
-      could_help = shortage.unreached
+      could_help = shortage.unreached.filter(at => is_usable[at])
       continue
     }
 
@@ -304,6 +305,11 @@ fn schedule(
   }
 
   none
+}
+
+// A stack that's all sold or held for older orders is no help, however dry it gets.
+fn has_wood_for(stack: Stack, promises: Promises, rank: Size) -> Bool {
+  stack.free > 0 or stack.holds.any((order, _) => promises[order].rank >= rank)
 }
 
 // The wood that's set aside for an order, oldest stack first.
