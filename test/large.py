@@ -1,7 +1,8 @@
 #!/usr/bin/env python3
 """Replays a busy, oversold year with a wet summer, and checks every order, listed or not.
 
-By hand, it takes the numbers of stacks and orders as arguments.
+With --waiting, every order is willing to wait, and some are cancelled. By hand, it also takes the
+numbers of stacks and orders as arguments.
 """
 import csv
 import os
@@ -15,7 +16,8 @@ sys.dont_write_bytecode = True
 sys.path.insert(0, os.path.join(os.path.dirname(os.path.abspath(__file__)), "..", "legacy"))
 import yard
 
-stack_count, order_count = map(int, sys.argv[1:] or (100, 1000))
+is_waiting = "--waiting" in sys.argv
+stack_count, order_count = map(int, sys.argv[1 + is_waiting :] or (100, 1000))
 rng = random.Random(1)
 TEMPERATURE = [-4, -4, 0, 6, 12, 15, 18, 16, 12, 6, 1, -2]
 HUMIDITY = [88, 85, 76, 68, 65, 88, 88, 77, 82, 86, 89, 89]
@@ -43,16 +45,22 @@ with open("stacks.csv", "w") as file:
         print(name, species, day(built), sizes[name], rng.randint(38, 52), covered, sep=",", file=file)
 
 with open("orders.csv", "w") as file:
-    print("customer,placed,species,liters,measure,max_moisture_percent,wanted", file=file)
+    optional = ["wait_until", "cancelled"] if is_waiting else []
+    print("customer,placed,species,liters,measure,max_moisture_percent,wanted", *optional, sep=",", file=file)
     for number in range(order_count):
         placed = rng.randrange(240)
         wanted = rng.choice(["", day(max(placed, rng.randrange(180, 320)))])
         wood = rng.choice(["birch", "alder"]), rng.randint(500, 5000), rng.choice(["loose", "stacked"])
-        print(f"C{number}", day(placed), *wood, rng.choice([18, 20, 22, 25]), wanted, sep=",", file=file)
+        row = [f"C{number}", day(placed), *wood, rng.choice([18, 20, 22, 25]), wanted]
+        if is_waiting:
+            row.append(day(placed + rng.randint(1, 500)))
+            row.append(day(rng.randint(placed + 1, 364)) if rng.random() < 0.1 else "")
+        print(*row, sep=",", file=file)
 
 command = [os.environ["PROGRAM"], "--journal", "weather.csv", "stacks.csv", "orders.csv"]
 output = subprocess.run(command, check=True, stdout=subprocess.PIPE, text=True, timeout=600).stdout
 journal, summary, *entries, unreserved = output.split("\n\n")
+still_waiting = entries.pop() if is_waiting else ""
 print(summary)
 
 
@@ -66,7 +74,7 @@ def lots_of(booking):
 
 
 def dates_of(booking):
-    return booking.split(", from ")[0]
+    return "refused" if "waiting list" in booking else booking.split(", from ")[0]
 
 
 # Each customer has one order, and the journal's last word on it is how it ended.
@@ -84,6 +92,27 @@ assert listed == [
 ]
 assert summary.endswith(f": {len(listed)} of {order_count}")
 assert len(listed) < order_count and sum("delivered" in new for _, _, new in listed) > order_count // 4
+
+# Nobody who would wait is refused, or leaves the list early. Those still on it are reported in turn.
+waiting = [customer for customer, (_, new) in ended.items() if new.startswith("on the waiting list")]
+assert re.findall(r"^  (C\d+), ", still_waiting, re.MULTILINE) == waiting
+if is_waiting:
+    for customer, (old, new) in ended.items():
+        last, cancelled = orders[customer]["wait_until"], orders[customer]["cancelled"]
+        leaves = min(last, cancelled or last)
+        if not new.startswith("promised"):
+            is_listed = leaves > str(day(364))
+            assert new == (f"on the waiting list until {last}" if is_listed else f"left the waiting list {leaves}")
+
+        # In either book, a cancelled order has gone out before that day or never does.
+        for booking in old, new:
+            if delivered := re.search(r"delivered ([\d-]+)", booking):
+                assert not cancelled or delivered[1] < cancelled, booking
+            elif booking.startswith("promised"):
+                assert booking.partition(", cancelled ")[2] == cancelled, booking
+
+    were_listed = {customer for customer, _, new in told if new.startswith("on the waiting list")}
+    assert waiting and any("delivered" in ended[customer][1] for customer in were_listed)
 
 # Each stack's reading on each day, from the drying model alone.
 stacks = {row["stack"]: row for row in read_rows("stacks.csv")}
@@ -103,7 +132,8 @@ for name, stack in stacks.items():
 for customer, (_, new) in ended.items():
     order, lots = orders[customer], lots_of(new)
     owed = -(-2 * int(order["liters"]) // 3) if order["measure"] == "loose" else int(order["liters"])
-    assert new == "refused" or sum(lots.values()) == owed, new
+    has_wood = new.startswith("promised") and "cancelled" not in new
+    assert sum(lots.values()) == (owed if has_wood else 0), new
     for name, share in lots.items():
         sizes[name] -= share
         assert stacks[name]["species"] == order["species"], new
