@@ -3,8 +3,8 @@ import ./allocation {
   Promises, allocate, harms_no_other, held, is_backed, moves_only_newer, same_wood,
 }
 import ./outlook { Day, Outlook, Promise }
-import ./room { first_day_with_room }
-import ./stack { OrderId, Stack, StackId }
+import ./room { first_day_with_room, has_room, no_more_room }
+import ./stack { OrderId, Stack, StackId, holding_frees_nothing }
 import ./wood { Liters, Request }
 
 // An order's share of one stack.
@@ -78,24 +78,42 @@ pub fn Book.place(edit self, order: OrderId, request: Request) -> Day? {
     every _, other in old @promises { other.rank < promise.rank }
   }
 
-  asked = Promise {
+  // It gets the earliest day that free wood allows, and is refused only if there's none.
+  claim every day: Int {
+    if has_room(old @stacks, @outlook, request, day) { result is some(first) and first <= day }
+  }
+
+  // It frees no wood, so an order that didn't fit before still doesn't.
+  claim every other: Request {
+    if could_promise(self, other) { could_promise(old self, other) }
+  }
+
+  day = try first_day_with_room(@stacks, @outlook, request)
+  promise = Promise {
     species: request.species,
     limit: request.limit,
     liters: request.volume.stacked_liters(),
     rank: @next_rank,
-    first_day: request.wanted.day_number(),
-    day: none,
+    first_day: day,
+    day,
   }
 
-  day = try first_day_with_room(@stacks, @outlook, asked)
-  promise = Promise { ..asked, first_day: day, day }
   @stacks = allocate(@stacks, @promises, @outlook, order, promise) catch _ {
     panic("there's enough free wood on that day")
   }
 
+  prove every at, was in old @stacks { @stacks[at].free <= was.free } by {
+    holding_frees_nothing(was, @stacks[at], order)
+  }
+
+  proof no_more_room(old @stacks, @stacks, @outlook)
   @promises[order] = promise
   @next_rank += 1
   day
+}
+
+pub spec fn could_promise(book: Book, request: Request) -> Bool {
+  any day: Int { has_room(book.stacks, book.outlook, request, day) }
 }
 
 // Takes an order out of the book, and frees its wood.

@@ -2,10 +2,10 @@
 // left the book.
 import time { Date }
 import ./allocation { same_wood }
-import ./book { Book, Lot, keeps_order, keeps_terms, leaves_others, share }
+import ./book { Book, Lot, could_promise, keeps_order, keeps_terms, leaves_others, share }
 import ./booking { Booking, Wait }
 import ./outlook { Day, Outlook, Promise }
-import ./stack { OrderId, Stack, StackId }
+import ./stack { OrderId, StackId, held_below, one_more_hold }
 import ./wood { Liters, Request }
 
 // Orders are numbered from 0 as they're placed.
@@ -105,6 +105,8 @@ pub fn Ledger.review(edit self, take outlook: Outlook) {
 
 // If the book can't promise a new order that's willing to wait, it goes on the waiting list.
 pub fn Ledger.place(edit self, request: Request, wait_until: Date? = none) {
+  proved require jumps_nobody(self, @requests.size)
+  claim jumps_nobody(self, @requests.size)
   claim @requests == old @requests + [request] and @closed == old @closed + [none]
   claim identical(@book.outlook, old @book.outlook) and same_wood(old @book.stacks, @book.stacks)
 
@@ -128,6 +130,7 @@ pub fn Ledger.place(edit self, request: Request, wait_until: Date? = none) {
 
 // Tries each order on the waiting list, in the order that they were placed.
 pub fn Ledger.try_waiting_list(edit self) {
+  claim jumps_nobody(self, @requests.size)
   claim is_same_day(old self, self) and @closed == old @closed
   claim every order in 0..@requests.size { is_tried_if_listed(old self, self, order) }
 
@@ -135,6 +138,7 @@ pub fn Ledger.try_waiting_list(edit self) {
   claim every order, _ in old @book.promises { keeps_order(old @book, @book, order) }
 
   for order in 0..@requests.size {
+    invariant jumps_nobody(self, order)
     invariant is_same_day(old self, self) and @closed == old @closed
     invariant every done in 0..order { is_tried_if_listed(old self, self, done) }
     invariant every later in order..@requests.size { is_left_alone(old self, self, later) }
@@ -146,6 +150,8 @@ pub fn Ledger.try_waiting_list(edit self) {
 
 fn Ledger.try_again(edit self, order: OrderId, last: Date) {
   proved require @waits.get(order) == some(some(:until(last)))
+  proved require jumps_nobody(self, order)
+  claim jumps_nobody(self, order + 1)
   claim is_same_day(old self, self) and @closed == old @closed
   claim is_tried_if_listed(old self, self, order) and leaves_others(old @book, @book, order)
   claim every other in 0..@requests.size {
@@ -156,6 +162,16 @@ fn Ledger.try_again(edit self, order: OrderId, last: Date) {
     @waits[order] = none
   } else if last.day_number() == @book.outlook.today {
     @waits[order] = :left(last)
+  }
+}
+
+// No order gets its first promise while one placed before it is on the list and could be promised
+// instead. So both of the functions that put an order to the book require this.
+pub spec fn jumps_nobody(ledger: Ledger, order: Int) -> Bool {
+  every earlier, wait in ledger.waits {
+    if earlier < order and wait is some(:until(_)) {
+      not could_promise(ledger.book, ledger.requests[earlier])
+    }
   }
 }
 
@@ -366,15 +382,6 @@ pub fn date_of(day: Day) -> Date {
   claim result.day_number() == day
 
   Date.from_day_number(day)
-}
-
-// What a stack holds for the orders that are numbered below `end`.
-spec fn held_below(stack: Stack, end: Int) -> Int {
-  stack.holds.entry_list().sum(hold => if hold.key < end { hold.value } else { 0 })
-}
-
-proof fn one_more_hold(stack: Stack, order: OrderId) {
-  claim held_below(stack, order + 1) == held_below(stack, order) + stack.held_for(order)
 }
 
 // A stack holds wood only for open orders, so counting those leaves none out.

@@ -5,8 +5,8 @@ import ./allocation { same_wood }
 import ./book { Book, Lot, keeps_order }
 import ./booking { Booking, Outcome, Wait }
 import ./ledger {
-  Ledger, date_of, fills, first_day, has_nothing_due, is_dry, is_report_of, is_same_day, taken,
-  was_answered,
+  Ledger, date_of, fills, first_day, has_nothing_due, is_dry, is_report_of, is_same_day,
+  jumps_nobody, taken, was_answered,
 }
 import ./old_yard { Legacy, OldYard }
 import ./outlook { Drying, Outlook }
@@ -387,11 +387,14 @@ spec fn is_forecast(stack: Int, drying: Drying) -> Bool {
 fn Yards.place_orders(edit self, season: Season) {
   proved require has_orders_before(@ledger.requests, season, @today.day_number())
   proved require has_list_for(@ledger, season, @today.day_number() + 1)
+  proved require has_cancelled_before(@ledger, season, @today.day_number() + 1)
+  proved require jumps_nobody(@ledger, @ledger.requests.size)
   claim if succeeds {
     has_orders_before(@ledger.requests, season, @today.day_number() + 1)
   }
 
   claim has_list_for(@ledger, season, @today.day_number() + 1)
+  claim has_cancelled_before(@ledger, season, @today.day_number() + 1)
 
   claim @today == old @today and only_adds_orders(old @ledger, @ledger)
   claim every order in old @ledger.requests.size..@ledger.requests.size {
@@ -401,6 +404,8 @@ fn Yards.place_orders(edit self, season: Season) {
   for order, row in season.orders {
     invariant @today == old @today and only_adds_orders(old @ledger, @ledger)
     invariant has_list_for(@ledger, season, @today.day_number() + 1)
+    invariant has_cancelled_before(@ledger, season, @today.day_number() + 1)
+    invariant jumps_nobody(@ledger, @ledger.requests.size)
     invariant every done in old @ledger.requests.size..@ledger.requests.size {
       was_answered(done, first_day(@ledger, done))
     }

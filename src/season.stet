@@ -70,19 +70,19 @@ pub type Season {
   claim every row in @stacks {
     if row.covered is some(covered) { row.built <= covered <= @last }
   }
-  claim every row in @orders { @first <= row.placed <= @last }
-  claim every row in @orders {
-    if row.wait_until is some(last) { row.placed < last }
-  }
-  claim every row in @orders {
-    if row.cancelled is some(cancelled) { row.placed < cancelled <= @last }
-  }
+  claim every row in @orders { has_valid_dates(row, @first, @last) }
   claim every later, row in @stacks {
     every earlier in @stacks[..later] { earlier.built <= row.built }
   }
   claim every later, row in @orders {
     every earlier in @orders[..later] { earlier.placed <= row.placed }
   }
+
+spec fn has_valid_dates(row: OrderRow, first: Date, last: Date) -> Bool {
+  first <= row.placed <= last
+    and (if row.wait_until is some(wait_until) { row.placed < wait_until })
+    and if row.cancelled is some(cancelled) { row.placed < cancelled <= last }
+}
 
 pub type Input = weather | stacks | orders
 pub data BadInput { input: Input, message: Text }
@@ -134,6 +134,10 @@ fn Season.read_stacks(self, text: Str) -> List<StackRow> {
 }
 
 fn Season.read_orders(self, text: Str) -> List<OrderRow> {
+  claim if succeeds {
+    every row in result { has_valid_dates(row, @first, @last) }
+  }
+
   var orders = List<OrderRow>()
   for (line, row) in read_rows<OrderRow>(:orders, text, ["wait_until", "cancelled"]) {
     @check_has_weather(:orders, line, row.placed)

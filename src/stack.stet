@@ -70,6 +70,37 @@ spec fn only_changes_hold(before: Stack, after: Stack, order: OrderId) -> Bool {
   }
 }
 
+// What a stack holds for the orders that are numbered below `end`.
+pub spec fn held_below(stack: Stack, end: Int) -> Int {
+  stack.holds.entry_list().sum(hold => if hold.key < end { hold.value } else { 0 })
+}
+
+pub proof fn one_more_hold(stack: Stack, order: OrderId) {
+  claim held_below(stack, order + 1) == held_below(stack, order) + stack.held_for(order)
+}
+
+pub proof fn holding_frees_nothing(before: Stack, after: Stack, order: OrderId) {
+  require only_changes_hold(before, after, order) and before.held_for(order) == 0
+  claim after.free <= before.free
+
+  end = (1 << 56) + 1  // This is past every order's number.
+  holds_no_less(before, after, end)
+  prove held_below(before, end) == before.holds.values().sum()
+  prove held_below(after, end) == after.holds.values().sum()
+}
+
+proof fn holds_no_less(before: Stack, after: Stack, end: Int) {
+  require 0 <= end <= (1 << 56) + 1
+  require every order: OrderId { before.held_for(order) <= after.held_for(order) }
+  claim held_below(before, end) <= held_below(after, end)
+
+  if end > 0 {
+    holds_no_less(before, after, end - 1)
+    one_more_hold(before, end - 1)
+    one_more_hold(after, end - 1)
+  }
+}
+
 test "a stack gives its last liter and no more" {
   var stack = Stack.new(1000)
   expect stack.hold(1, 999) == 999
