@@ -9,6 +9,7 @@ dates or stacks differ. Both use the module's drying model.
 | Promises | the oldest stack with room for the whole order | the earliest day, from as many stacks as it takes |
 | Ten loose liters | seven stacked | six and two thirds |
 | After a wet month | waits for that stack | moves orders to drier stacks, or gives a new date |
+| An order that doesn't fit | is refused | goes on the waiting list, if it's willing to wait |
 
 ## Running it
 Building needs Python 3.11 or later and a C compiler. Keep tmp/main.foreign beside the program.
@@ -25,9 +26,9 @@ ends with the wood that the new book has left to sell. The liters after a stack'
         old: promised 2026-08-01, delivered 2026-08-12, from B1 (4200 l)
         new: promised 2026-08-01, delivered 2026-08-01, from B2 (4000 l)
 
-`--journal` first shows each day's events: stacks built and covered, and orders promised, moved and
-delivered. The exit code is 0 whether or not anything differs, 2 for bad input, 1 if the Python
-module fails, and 3 if the output can't be written.
+`--journal` first shows each day's events: stacks built and covered, and orders listed, promised,
+moved, cancelled and delivered. The exit code is 0 whether or not anything differs, 2 for bad input,
+1 if the Python module fails, and 3 if the output can't be written.
 
 The three files are CSV with these columns. Dates are written as 2026-04-01, liters are whole, and
 other numbers have at most one decimal place.
@@ -36,9 +37,30 @@ other numbers have at most one decimal place.
 |-|-|
 | Weather, a row for each day in turn | `date`, `temperature_c` (-60 to 60), `humidity_percent`, `rain_mm` |
 | Stacks | `stack` (its name), `species` (birch or alder), `built`, `stacked_liters`, `moisture_percent`, `covered` (a date, or empty) |
-| Orders | `customer`, `placed`, `species`, `liters`, `measure` (loose or stacked), `max_moisture_percent`, `wanted` (the earliest date, or empty) |
+| Orders | `customer`, `placed`, `species`, `liters`, `measure` (loose or stacked), `max_moisture_percent`, `wanted` (the earliest date, or empty), and optionally `wait_until` and `cancelled` (each a date, or empty) |
 
-[NOTES.md](NOTES.md) has the finer rules and the open questions.
+`wait_until` and `cancelled` must be later than `placed`, and `cancelled` within the weather's days.
+[NOTES.md](NOTES.md) has the finer rules.
+
+## Waiting and cancelling
+An order with `wait_until` that the new book can't promise goes on the waiting list, holding no wood.
+It's tried again each day, up to and including that date. The list is tried in the order placed, after
+the open orders are reviewed and before that day's new ones. Anyone who's still on it when the season
+ends is named in the report, just before the wood left to sell.
+
+On an order's `cancelled` date, each book frees the wood that it holds for the order, and can use it
+that same day. A listed order leaves the list. Nothing changes in a book that has already delivered or
+refused the order. The report and the journal tell of these as:
+
+    on the waiting list until 2026-06-30
+    left the waiting list 2026-06-03
+    promised 2026-09-01, cancelled 2026-06-04
+
+## How far to trust the drying model
+Every moisture and date comes from the old module's model, so check the wood before it goes out.
+- **Its drying rates aren't measured.** Real stacks may dry faster or slower.
+- **Its rain dries very green wood.** Rain pulls an open stack toward 45% moisture, even from above. So
+  in wet weather, a stack that's wetter than that can read drier in the open than under a roof.
 
 ## What's proved
 These hold for the new book, whatever moisture Python reports. They run from the rows that were read
@@ -47,45 +69,55 @@ to the replay's result, and stop short of the printed text.
   is in one customer's order or is left to sell.
 - Wood is released only if it's the order's species, and the moisture that Python gave for that stack
   on that day meets the order's limit.
-- Placing an order changes nobody else's date or stacks.
-- An accepted order always has all of its wood set aside, and is released whole. A release takes
-  nothing else from any stack.
-- Every order is put to the book on the day that it's placed, and the book's answer is the date
-  that's recorded as promised. No order goes out before that date, or before it's wanted, and none
-  ends the season expected on a day that has come.
+- Placing an order, or promising one from the waiting list, changes nobody else's date or stacks.
+- Unless it's cancelled, a promised order always has all of its wood set aside, and is released whole.
+  A release takes nothing else from any stack.
+- Every order is put to the book on the day that it's placed, and again only while it's willing to
+  wait. The book's answer is the date that's recorded as promised. No order goes out before that date,
+  or before it's wanted, and none ends the season expected on a day that has come.
+- A first promise is for the earliest day on which the order is wanted and enough free wood is forecast
+  to suit it. A try fails only if there's no such day.
+- No order gets its first promise while one placed before it is on the list and has such a day.
+- An order with `wait_until` is never just refused. It holds no wood while it's listed, and leaves the
+  list only when it's promised, when it's cancelled, or on its last day.
+- A cancellation frees exactly the wood that the order still holds, and nobody else's. An order never
+  goes out on or after its `cancelled` date, and is cancelled on no other day.
 - A loose order is rounded up to a whole stacked liter, and loose stock is rounded down.
 
 Each time that the book is given a new forecast:
 - An order's date isn't pushed back if its own wood can still keep it.
 - An order with a date is on stacks that are forecast to be dry enough on that date.
 - An order keeps its stacks if it and all older orders are still on time with the wood that they have.
+  An order's age counts from its first promise.
 
 That doesn't guarantee a date. Rain can still slow an order's stack, including one that it was moved to
 for an older order, and a later order may by then have taken the spare dry wood.
 
 Of the comparison:
 - The Python module is given each day's weather in turn, and each stack and roof on its own day, as
-  the rows have them. So is any order that it's asked to reserve.
+  the rows have them. So is any order that it's asked to reserve or cancel.
 - Given what the replay recorded for both books, the list of customers has every one whose dates or
   stacks differ, and nobody else. Each order that differs is on it once, under its own customer.
 
 ## What's only tested
-- That an order gets the earliest day that's possible without moving an older one, is refused only if
-  there's none, and that the search ends. A book that refused everyone would pass the proofs. Generated
-  yards are compared with a brute-force answer.
+- That a delayed order gets the earliest day that's possible without moving an older one, is left with
+  no date only if there's none, and that the search ends. Generated yards are compared with a
+  brute-force answer.
+- That cancelled wood goes to a delayed order before the waiting list.
 - That wood which is still waiting with no date is of the order's species.
 - Turning the files' text into rows. That the rows are then sorted, and fall on the season's days, is
   proved.
 - The printed text: the list of customers, what's left to sell and the journal. The list is read back
   whole for generated outcomes, and a year of 1,000 orders is checked against its own journal.
-- The old module's promises and deliveries, and the replay's record of them. Generated seasons are
-  compared with a plain model, for every order on every day.
+- The old module's promises, cancellations and deliveries, and the replay's record of them. Generated
+  seasons are compared with a plain model, for every order on every day.
 - The drying model and its glue. Readings and forecasts are compared exactly with a second statement of
   the model, src/drying_model.tests, and with a few figures worked by hand. That shows when the model
   changes, but not that it's true of real wood.
-- Speed. An oversold, wet year takes about 6 s with 100 stacks and 1,000 orders, and about 22 s with
-  twice as many of each.
+- Speed. An oversold, wet year takes about 7 s with 100 stacks and 1,000 orders, whether or not
+  they're all willing to wait, and about 18 s with twice as many of each.
 
 ## What's checked as it runs
 Each value that Python returns is checked against its type, so a reading is always from 0 to 100%.
+Each first promise checks that the search for wood succeeds on the day that was chosen for it.
 The proofs are about runs that finish, and don't rule out a panic.

@@ -15,7 +15,8 @@ and a full disk, and on generated years of up to 400 stacks and 4,000 orders. No
    should be read, as rows with the same spaces are.
 
 ### For the owner to decide
-The first four were tried and left as they are, since SPEC.md doesn't settle them.
+The first four were tried and left as they are, since SPEC.md doesn't settle them. The owner has
+since settled them as they stand, and NOTES.md and README.md have the rules.
 - **An older order can still cost a newer one its date.** List Open first above, and let Mari want July
   15 and Jaan September 1. When the rain comes they swap, so she's on time and he waits until April.
 - **Spare dry wood isn't held back.** With Open listed first, Mari's September order is on Open, and
