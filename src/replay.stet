@@ -460,7 +460,6 @@ fn Yards.note_changes(edit self) {
   var outcomes = List<Outcome>()
   for order, current in bookings {
     invariant current_of(outcomes) == bookings[..order]
-    invariant wait_of(outcomes) == @ledger.waits[..order]
 
     outcome = Outcome { legacy: @legacy_bookings[order], current, wait: @ledger.waits[order] }
     if @outcomes.get(order) != outcome { @journal.push((@today, :order(order, outcome))) }

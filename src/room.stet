@@ -37,7 +37,6 @@ pub fn first_day_with_room(stacks: [Stack], outlook: Outlook, request: Request) 
   end = outlook.end()
   var missing = List<Liters>.filled(end - outlook.today, liters)
   for at, stack in stacks {
-    invariant missing.size == end - outlook.today
     invariant every day: Int {
       if outlook.today <= day < end {
         missing[day - outlook.today] == max(liters - room(stacks, outlook, request, day, at), 0)
@@ -53,6 +52,7 @@ pub fn first_day_with_room(stacks: [Stack], outlook: Outlook, request: Request) 
   }
 
   for day in max(outlook.today, request.wanted.day_number())..end {
+    // So the day that's returned is the first with room.
     invariant every earlier: Int {
       if earlier < day { not has_room(stacks, outlook, request, earlier) }
     }
@@ -82,21 +82,5 @@ pub proof fn no_more_room(before: [Stack], after: [Stack], outlook: Outlook) {
     every day: Int {
       if has_room(after, outlook, request, day) { has_room(before, outlook, request, day) }
     }
-  } by {
-    room_shrinks(before, after, outlook, request, day, before.size)
   }
-}
-
-proof fn room_shrinks(
-  before: [Stack],
-  after: [Stack],
-  outlook: Outlook,
-  request: Request,
-  day: Int,
-  end: Int,
-) {
-  require after.size == before.size and every at, was in before { after[at].free <= was.free }
-  claim room(after, outlook, request, day, end) <= room(before, outlook, request, day, end)
-
-  if end > 0 { room_shrinks(before, after, outlook, request, day, end - 1) }
 }

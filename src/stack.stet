@@ -85,8 +85,10 @@ pub proof fn holding_frees_nothing(before: Stack, after: Stack, order: OrderId) 
 
   end = (1 << 56) + 1  // This is past every order's number.
   holds_no_less(before, after, end)
-  prove held_below(before, end) == before.holds.values().sum()
+
+  // Each count takes in every hold, and what's neither held nor sold is free.
   prove held_below(after, end) == after.holds.values().sum()
+  prove held_below(before, end) == before.holds.values().sum()
 }
 
 proof fn holds_no_less(before: Stack, after: Stack, end: Int) {
@@ -97,7 +99,7 @@ proof fn holds_no_less(before: Stack, after: Stack, end: Int) {
   if end > 0 {
     holds_no_less(before, after, end - 1)
     one_more_hold(before, end - 1)
-    one_more_hold(after, end - 1)
+    one_more_hold(after, end - 1)  // This side grows by at least as much.
   }
 }
 
