@@ -67,10 +67,19 @@ pub spec fn moves_only_newer(
 // another day can only do better if one of the rest suits it.
 pub data Shortage { unreached: List<StackId> }
 
+// The stacks that are worth searching for an order of this rank, oldest first. One that's all sold
+// or held for older orders is no help, however dry it gets.
+pub fn usable_stacks(stacks: [Stack], promises: Promises, rank: Size) -> List<StackId> {
+  List<StackId>.filled_by(stacks.size, at => at).filter(at => {
+    stacks[at].free > 0 or stacks[at].holds.any((order, _) => promises[order].rank >= rank)
+  })
+}
+
 // Returns the stacks with all of the order's wood set aside for the promised day, or fails with a
-// Shortage. The order keeps whatever it holds that suits that day.
+// Shortage. The order keeps whatever it holds that suits that day, and gets the rest from `usable`.
 pub fn allocate(
   take stacks: List<Stack>,
+  usable: [StackId],
   promises: Promises,
   outlook: Outlook,
   order: OrderId,
@@ -104,7 +113,7 @@ pub fn allocate(
     invariant same_wood(old stacks, stacks)
       and moves_only_newer(old stacks, stacks, promises, order, promise.rank)
 
-    chain = find_chain(stacks, promises, outlook, order, promise, missing)
+    chain = find_chain(stacks, usable, promises, outlook, order, promise, missing)
     for move in chain.moves {
       invariant held(stacks, order) + missing == promise.liters
       invariant is_backed(stacks, outlook, order, promise)
@@ -177,6 +186,7 @@ fn can_move_to(stack: StackId, promise: Promise, outlook: Outlook) -> Bool {
 // it prefers one that has all that's missing, and then the oldest.
 fn find_chain(
   stacks: [Stack],
+  usable: [StackId],
   promises: Promises,
   outlook: Outlook,
   order: OrderId,
@@ -189,7 +199,7 @@ fn find_chain(
   }
 
   var queue = List<Chain>(), unreached = List<StackId>()
-  for at, stack in stacks {
+  for at in usable {
     invariant every chain in queue {
       outlook.suits(chain.stack, promise) and chain.moves.is_empty()
     }
@@ -200,7 +210,7 @@ fn find_chain(
     }
 
     chain = Chain { moves: [], stack: at, liters: missing }
-    if stack.free >= missing { return chain }
+    if stacks[at].free >= missing { return chain }
     queue.push(chain)
   }
 

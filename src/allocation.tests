@@ -21,7 +21,8 @@ fn Puzzle.order(edit self, liters: Liters, suitable: [Int]) -> Bool {
   }
 
   promise = Promise { species: :birch, limit: 20, liters, rank: rank_for(day), first_day: day, day }
-  @stacks = allocate(@stacks, @promises, @outlook, order, promise) catch _ { return false }
+  usable = usable_stacks(@stacks, @promises, promise.rank)
+  @stacks = allocate(@stacks, usable, @promises, @outlook, order, promise) catch _ { return false }
   @promises[order] = promise
   true
 }

@@ -1,6 +1,6 @@
 // The new order book, which takes over from the Python module's reservations.
 import ./allocation {
-  Promises, allocate, harms_no_other, held, is_backed, moves_only_newer, same_wood,
+  Promises, allocate, harms_no_other, held, is_backed, moves_only_newer, same_wood, usable_stacks,
 }
 import ./outlook { Day, Outlook, Promise }
 import ./room { first_day_with_room, has_room, no_more_room }
@@ -98,7 +98,8 @@ pub fn Book.place(edit self, order: OrderId, request: Request) -> Day? {
     day,
   }
 
-  @stacks = allocate(@stacks, @promises, @outlook, order, promise) catch _ {
+  usable = usable_stacks(@stacks, @promises, promise.rank)
+  @stacks = allocate(@stacks, usable, @promises, @outlook, order, promise) catch _ {
     panic("there's enough free wood on that day")
   }
 
@@ -271,7 +272,12 @@ fn reschedule_all(edit stacks: List<Stack>, edit promises: Promises, outlook: Ou
 fn is_on_time(stacks: [Stack], outlook: Outlook, order: OrderId, promise: Promise) -> Bool {
   claim result == (promise.day == promise.first_day and is_backed(stacks, outlook, order, promise))
 
-  if promise.day != promise.first_day { return false }
+  promise.day == promise.first_day and has_dry_wood(stacks, outlook, order, promise)
+}
+
+fn has_dry_wood(stacks: [Stack], outlook: Outlook, order: OrderId, promise: Promise) -> Bool {
+  claim result == is_backed(stacks, outlook, order, promise)
+
   for at, stack in stacks {
     if stack.held_for(order) > 0 and not outlook.suits(at, promise) { return false }
   }
@@ -287,7 +293,7 @@ fn schedule(
   order: OrderId,
   promise: Promise,
 ) -> Day? {
-  proved require held(stacks, order) <= promise.liters
+  proved require held(stacks, order) == promise.liters
   claim if result is none { identical(stacks, old stacks) }
   claim if result is some(day) {
     day >= outlook.today
@@ -300,22 +306,23 @@ fn schedule(
   claim same_wood(old stacks, stacks)
     and moves_only_newer(old stacks, stacks, promises, order, promise.rank)
 
-  spec is_safe =
-    0 < promise.liters == held(old stacks, order) and is_backed(old stacks, outlook, order, promise)
+  spec is_safe = promise.liters > 0 and is_backed(old stacks, outlook, order, promise)
   claim if is_safe and promise.day is some(promised) { result is some(day) and day <= promised }
 
-  is_usable = stacks.map(stack => has_wood_for(stack, promises, promise.rank))
-  var could_help = List<StackId>.filled_by(stacks.size, at => at).filter(at => is_usable[at])
-  for day in max(outlook.today, promise.first_day)..outlook.end() {
+  usable = usable_stacks(stacks, promises, promise.rank)
+  start = max(outlook.today, promise.first_day)
+  var next_chance = outlook.first_suited_day(usable, promise, start)
+  for day in start..outlook.end() {
     invariant identical(stacks, old stacks)
     invariant if is_safe and promise.day is some(promised) { day <= promised }
 
+    if day != promise.day and day != next_chance { continue }
     trial = Promise { ..promise, day }
-    if day != promise.day and not could_help.any(at => outlook.suits(at, trial)) { continue }
+    if has_dry_wood(stacks, outlook, order, trial) { return day }
 
     // A day that doesn't work out may have moved others first, so each is tried on a copy.
-    stacks = allocate(copy stacks, promises, outlook, order, trial) catch shortage {
-      could_help = shortage.unreached.filter(at => is_usable[at])
+    stacks = allocate(copy stacks, usable, promises, outlook, order, trial) catch shortage {
+      next_chance = outlook.first_suited_day(shortage.unreached, promise, day + 1)
       continue
     }
 
@@ -323,11 +330,6 @@ fn schedule(
   }
 
   none
-}
-
-// A stack that's all sold or held for older orders is no help, however dry it gets.
-fn has_wood_for(stack: Stack, promises: Promises, rank: Size) -> Bool {
-  stack.free > 0 or stack.holds.any((order, _) => promises[order].rank >= rank)
 }
 
 // The wood that's set aside for an order, oldest stack first.

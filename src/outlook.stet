@@ -51,6 +51,33 @@ pub fn Outlook.suits(self, stack: StackId, promise: Promise) -> Bool {
   drying.species == promise.species and reading <= promise.limit.units
 }
 
+// The first day from `start` on when any of these stacks would suit a promise. Every late order
+// asks this every day, so it reads one forecast at a time, and only up to the best day so far.
+pub fn Outlook.first_suited_day(self, stacks: [StackId], promise: Promise, start: Day) -> Day? {
+  require start >= @today
+
+  var first: Day? = none
+  for stack in stacks {
+    drying = @stacks.get(stack) else continue
+    from = start - @today
+    to = min(drying.readings.size, if first is some(day) { day - @today } else { Int.max_value() })
+    if drying.species != promise.species or from >= to { continue }
+    if first_at_most(drying.readings[from..to], u16(promise.limit.units)) is some(ahead) {
+      first = start + ahead
+    }
+  }
+
+  first
+}
+
+simd fn first_at_most(readings: [Reading], limit: u16) -> Size? {
+  for at, reading in readings {
+    if reading <= limit { return at }
+  }
+
+  none
+}
+
 // The first day that's beyond every forecast.
 pub fn Outlook.end(self) -> Day {
   claim every drying in @stacks { @today + drying.readings.size <= result }
@@ -66,4 +93,26 @@ test "wood suits a promise at the limit itself, and only on days that are foreca
   expect not outlook.suits(0, Promise { ..promise, day: none })
   expect not outlook.suits(0, Promise { ..promise, species: :alder })
   expect outlook.end() == 13
+}
+
+type NearLimit = u16 where 200 <= it <= 203
+
+test "the first suited day is the one that trying each day in turn finds" (
+  forecasts: [(Species, List<NearLimit>); 3],
+) {
+  stacks = forecasts.map(((species, readings)) => Drying {
+    species,
+    readings: readings.map(reading => Reading(reading)),
+  })
+
+  outlook = Outlook { today: 10, stacks }
+  promise = Promise { species: :birch, limit: 20, liters: 1, rank: 0, first_day: 10, day: none }
+  asked: List<StackId> = each([], [1], [2, 0], [0, 1, 2, 3])
+  start = each(10, 11, 15)
+  var expected: Day? = none
+  for day in reverse start..outlook.end() {
+    if asked.any(at => outlook.suits(at, Promise { ..promise, day })) { expected = day }
+  }
+
+  expect outlook.first_suited_day(asked, promise, start) == expected
 }
