@@ -115,7 +115,9 @@ Of the comparison:
   the model, src/drying_model.tests, and with a few figures worked by hand. That shows when the model
   changes, but not that it's true of real wood.
 - Speed. An oversold, wet year takes about 7 s with 100 stacks and 1,000 orders, whether or not
-  they're all willing to wait, and about 18 s with twice as many of each.
+  they're all willing to wait, and about 18 s with twice as many of each. Late orders cost the most, as
+  each is searched for every day. A yard of one species with 1,000 orders and seven months of rain
+  takes about 30 s.
 
 ## What's checked as it runs
 Each value that Python returns is checked against its type, so a reading is always from 0 to 100%.
