@@ -1,11 +1,15 @@
 # Notes
 
 ## Open questions
-None.
+- **May a customer pick up wood that's still too wet?** The ticket for pickups says that each book sends
+  out the wood that it holds, and doesn't mention moisture. SPEC.md says that wood is released only when
+  it meets the order's limit (rule 2), so that's kept: if any of the order's wood is too wet that day,
+  none goes out, and the order stays open. Nothing is printed about it. If customers do take wet wood,
+  the books will still hold it, and the owner would have to make an exception to rule 2.
 
 ## Rules that must always hold
 1. No stack is promised for more whole liters than it holds.
-2. Wood is released only when its modeled moisture meets the order's limit.
+2. Wood is released only when its modeled moisture meets the order's limit. That goes for a pickup too.
 3. A new order never pushes back a date already promised to someone else. So no order is moved to other
    stacks for the sake of a newer one.
 4. Unless it's cancelled, a promised order always has all of its wood set aside, and gets all of it, of
@@ -17,14 +21,17 @@ None.
 8. Promising an order from the list never changes anyone else's date or stacks.
 9. A cancellation frees exactly the wood that the order still holds, and nobody else's. A cancelled
    order never goes out.
+10. An order that's picked up goes out whole, and only once.
+11. A pickup takes only the wood that's set aside for that order, and nobody else's.
+12. Pickups change nothing that's printed for a season that has none.
 
 ## Other rules
 - The season is the days in the weather file. A stack or an order dated outside it is an error, though
   an order may be wanted, or wait, after it ends.
-- `wait_until` and `cancelled` are later than `placed`, and `cancelled` is within the season.
+- `wait_until`, `cancelled` and `pickup` are later than `placed`, and the last two are within the season.
 - Each day, in turn: stacks are built and covered, orders are cancelled, open orders are reviewed, the
-  waiting list is tried, new orders are placed in the file's order, wood goes out, and then the day's
-  weather acts.
+  waiting list is tried, new orders are placed in the file's order, wood is delivered or picked up, and
+  then the day's weather acts.
 - Neither book sees the future. A forecast assumes normal weather and a stack's present cover, and
   reaches 366 days ahead.
 - Moisture is a share of the wet weight, and is rounded up to a tenth of a percent. Rain can wet an
@@ -39,7 +46,11 @@ None.
   A listed order that's cancelled leaves the list. Nothing changes in a book that has already delivered
   the order, refused it or dropped it from the list.
 - Three loose liters count as two stacked ones, for both species and any length of log.
-- An order goes out whole, on one day, and never before the date that it was first promised.
+- An order goes out whole, on one day. Only a pickup takes it before the date that it was first promised,
+  and that date stays as it was.
+- Each book judges a pickup by the wood that it holds for the order after that day's review, even if the
+  order has no date. It doesn't look for drier wood, so one book may send the order out and the other not.
+- A pickup is for its own day only. It changes nothing in a book that holds no wood for the order then.
 - Among suitable stacks, an order takes the oldest that has room for all that it needs, or else is
   split from the oldest on. Newer orders are moved only when free wood won't do.
 - Open orders are reviewed oldest first. A delayed one comes forward again when it can. One that no
