@@ -145,11 +145,16 @@ class Yard:
         del self.reservations[order]
         return True
 
-    def deliver(self):
-        """Sends out each order that is due, unless its stack is still wet. Returns those sent."""
+    def deliver(self, pickups=()):
+        """Sends out each order that is due, unless its stack is still wet. Returns those sent.
+
+        An order in `pickups` counts as due, for today only.
+        """
         sent = []
         for order, reservation in self.reservations.items():
-            due = reservation.delivered is None and reservation.promised <= self.today
+            if reservation.delivered is not None:
+                continue
+            due = reservation.promised <= self.today or order in pickups
             if due and reading(self.stacks[reservation.stack].moisture) <= reservation.limit:
                 reservation.delivered = self.today
                 sent.append(order)

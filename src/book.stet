@@ -354,10 +354,25 @@ pub fn Book.lots(self, order: OrderId) -> List<Lot> {
   lots
 }
 
-// Sends an order out if it's promised for today, and returns the wood that left.
-pub fn Book.release(edit self, order: OrderId) -> List<Lot>? {
-  claim (result is not none)
-    == ((old @promises).get(order) is some(promise) and promise.day == @outlook.today)
+// Whether an order is promised for today, or its customer has come for it and all of its wood is
+// fit to go.
+pub spec fn may_go_out(book: Book, order: OrderId, is_pickup: Bool) -> Bool {
+  promise = book.promises.get(order) else return false
+  promise.day == book.outlook.today
+    or (is_pickup and every at, stack in book.stacks {
+      if stack.held_for(order) > 0 {
+        book.outlook.stacks.get(at) is some(drying)
+          and drying.species == promise.species
+          and drying.readings.first() is some(reading)
+          and reading <= promise.limit.units
+      }
+    })
+}
+
+// Sends an order out if it's promised for today, or for a pickup, if its wood is dry enough today.
+// Returns the wood that left.
+pub fn Book.release(edit self, order: OrderId, is_pickup: Bool = false) -> List<Lot>? {
+  claim (result is not none) == may_go_out(old self, order, is_pickup)
   claim if result is none { identical(self, old self) }
 
   // Wood is released only when its modeled moisture meets the order's limit.
@@ -390,7 +405,12 @@ pub fn Book.release(edit self, order: OrderId) -> List<Lot>? {
   claim leaves_others(old self, self, order)
 
   promise = try @promises.get(order)
-  if promise.day != @outlook.today { return none }
+  if is_pickup {
+    for_today = Promise { ..promise, first_day: @outlook.today, day: @outlook.today }
+    if not has_dry_wood(@stacks, @outlook, order, for_today) { return none }
+  } else if promise.day != @outlook.today {
+    return none
+  }
 
   lots = @lots(order)
   for edit stack in @stacks { stack.sell(order) }

@@ -216,6 +216,35 @@ test "wood that has gone out isn't freed by a cancellation" {
   expect book.stacks[0].free == 600
 }
 
+test "a pickup takes the order's wood from each stack, once, and nobody else's" {
+  var book = book_of([[200, 200], [200, 200]])
+  expect book.place(0, birch(1200, wanted: 1)) == 1 and book.place(1, birch(300, wanted: 1)) == 1
+  expect book.release(0, is_pickup: true)
+    == [Lot { stack: 0, liters: 1000 }, Lot { stack: 1, liters: 200 }]
+  expect book.release(0, is_pickup: true) is none
+  expect book.stacks.map(stack => (stack.sold, stack.free)) == [(1000, 0), (200, 500)]
+  expect book.day_of(1) == 1 and book.lots(1) == [Lot { stack: 1, liters: 300 }]
+
+  book.review(birch_outlook(1, [[200], [200]]))
+  expect book.release(0) is none
+}
+
+test "a pickup takes nothing if any of the order's wood is too wet, even beside free dry wood" {
+  (first, second): (Reading, Reading) = each((201, 200), (200, 201))
+  var book = book_of([[first, 200], [second, 200], [150, 150]])
+  expect book.place(0, birch(1001, wanted: 1)) == 1
+  before = copy book
+  expect book.release(0, is_pickup: true) is none and book == before
+}
+
+test "an order with no day can be picked up while its wood is dry" {
+  var book = book_of([[200, 200, 200]])
+  expect book.place(0, birch(1000, wanted: 2)) == 2
+  book.review(birch_outlook(1, [[200, 201]]))
+  expect book.day_of(0) is none
+  expect book.release(0, is_pickup: true) == [Lot { stack: 0, liters: 1000 }]
+}
+
 // With only a few values, orders often compete for the same wood.
 type Tenths = u16 where 199 <= it <= 202
 type Loads = Int where 1 <= it <= 4

@@ -50,5 +50,5 @@ class OldYard:
     def cancel(self, order: int) -> bool:
         return self.yard.cancel(order)
 
-    def deliver(self) -> list[int]:
-        return self.yard.deliver()
+    def deliver(self, pickups: list[int]) -> list[int]:
+        return self.yard.deliver(set(pickups))

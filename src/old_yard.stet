@@ -38,6 +38,6 @@ pub port Legacy {
   // Frees an order's wood. This is false if it has none, or if that has gone out.
   OldYard.cancel(edit self, order: Size) -> Bool fails glue.LibraryError
 
-  // Sends out the orders that are due and dry, and returns their numbers.
-  OldYard.deliver(edit self) -> List<Size> fails glue.LibraryError
+  // Sends out the orders that are due or in `pickups`, if they're dry, and returns their numbers.
+  OldYard.deliver(edit self, pickups: [Size]) -> List<Size> fails glue.LibraryError
 }

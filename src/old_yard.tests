@@ -162,19 +162,19 @@ test "an order's limit counts to the tenth" {
   var yard = yard_with([:birch], 20.5)
   expect yard.reserve(0, order_of(1, limit: 20.5))?.promised == first_of_may
   expect yard.reserve(1, order_of(1, limit: 20.4))?.promised == first_of_may.plus_days(1)
-  expect yard.deliver() == [0]
+  expect yard.deliver([]) == [0]
 }
 
 test "a due order waits for its own stack, even beside a dry one" {
   var yard = yard_with([:birch], 20.1)
   expect yard.reserve(7, order_of(1000))?.promised == first_of_may.plus_days(1)
   yard.build(:birch, 10_000, 15)
-  expect yard.deliver().is_empty()
+  expect yard.deliver([]).is_empty()
   yard.advance(downpour)
-  expect yard.deliver().is_empty()
+  expect yard.deliver([]).is_empty()
   while yard.forecast(0)[0] > 200 { yard.advance(normal_may) }
-  expect yard.deliver() == [7]
-  expect yard.deliver().is_empty()
+  expect yard.deliver([]) == [7]
+  expect yard.deliver([]).is_empty()
 }
 
 test "a cancelled order frees just what it reserved, once, and doesn't go out" {
@@ -185,13 +185,35 @@ test "a cancelled order frees just what it reserved, once, and doesn't go out" {
   expect yard.cancel(1) and not yard.cancel(1)
   expect yard.reserve(3, order_of(7001)) is none
   expect yard.reserve(4, order_of(7000))?.stack == 1
-  expect yard.deliver() == [0, 2, 4]
+  expect yard.deliver([]) == [0, 2, 4]
 }
 
 test "cancelling an order that was delivered or refused frees nothing" {
   var yard = yard_with([:birch], 18)
   expect yard.reserve(0, order_of(10_000)) is not none and yard.reserve(1, order_of(1)) is none
-  expect yard.deliver() == [0]
+  expect yard.deliver([]) == [0]
   expect not yard.cancel(0) and not yard.cancel(1)
   expect yard.reserve(2, order_of(1)) is none
+}
+
+fn for_september(liters: Liters, limit: Moisture = 20) -> Request {
+  Request { ..order_of(liters, limit: limit), wanted: time.Date { year: 2026, month: 9, day: 1 } }
+}
+
+test "a pickup sends out just that order, once, and frees no wood" {
+  var yard = yard_with([:birch], 18)
+  expect yard.reserve(0, for_september(6000)) is not none
+  expect yard.reserve(1, for_september(4000)) is not none
+  expect yard.deliver([1]) == [1] and yard.deliver([1]).is_empty()
+  expect not yard.cancel(1) and yard.reserve(2, order_of(1)) is none
+  expect yard.cancel(0) and yard.deliver([0, 2]).is_empty()
+}
+
+test "a pickup of wood that's a tenth too wet sends nothing, and isn't kept for later" {
+  var yard = yard_with([:birch], 20.1)
+  expect yard.reserve(0, for_september(1000, limit: 20)) is not none
+  expect yard.reserve(1, for_september(1000, limit: 20.1)) is not none
+  expect yard.deliver([0, 1]) == [1]
+  yard.advance(normal_may)
+  expect yard.deliver([]).is_empty() and yard.deliver([0]) == [0]
 }

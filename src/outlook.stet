@@ -19,7 +19,7 @@ pub data Promise {
   // Orders are ranked as they're first promised, so an older one has a lower rank.
   rank: Size,
 
-  // The day that was first promised. The order never goes out before it.
+  // The day that was first promised. Only a pickup takes the order before it.
   first_day: Day,
 
   // The day that the order is to go out. It's none while no day in the forecast will do.

@@ -440,7 +440,7 @@ spec fn only_adds_orders(before: Ledger, after: Ledger) -> Bool {
 }
 
 fn Yards.deliver_legacy(edit self) {
-  sent = @legacy.deliver()
+  sent = @legacy.deliver([])
   for order, edit legacy in @legacy_bookings {
     if edit legacy is some(booking) {
       if sent.has(order) {
