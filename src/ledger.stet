@@ -2,7 +2,9 @@
 // left the book.
 import time { Date }
 import ./allocation { same_wood }
-import ./book { Book, Lot, could_promise, keeps_order, keeps_terms, leaves_others, share }
+import ./book {
+  Book, Lot, could_promise, keeps_order, keeps_terms, leaves_others, may_go_out, share,
+}
 import ./booking { Booking, Wait }
 import ./outlook { Day, Outlook, Promise }
 import ./stack { OrderId, StackId, held_below, one_more_hold }
@@ -56,16 +58,15 @@ spec fn is_enough(liters: Int, request: Request) -> Bool {
   }
 }
 
-// Whether a booking is for all of the wood that was asked for, from stacks that exist, and no
-// sooner than it was wanted. Once it's cancelled, it has no wood.
+// Whether a booking is for all of the wood that was asked for, from stacks that exist, and was
+// promised for no sooner than it was wanted. Once it's cancelled, it has no wood.
 pub spec fn fills(booking: Booking, request: Request, stack_count: Int) -> Bool {
   is_whole = is_enough(booking.lots.sum(lot => lot.liters), request)
   (every lot in booking.lots { lot.stack < stack_count })
     and booking.promised.day_number() >= request.wanted.day_number()
     and match booking.delivery {
-      :made(date) | :expected(date) =>
-        is_whole and date.day_number() >= booking.promised.day_number()
-      :undated => is_whole
+      :expected(date) => is_whole and date.day_number() >= booking.promised.day_number()
+      :made(_) | :undated => is_whole
       :cancelled(_) => booking.lots.is_empty()
     }
 }
@@ -237,29 +238,35 @@ pub spec fn first_day(ledger: Ledger, order: OrderId) -> Int? {
   if ledger.closed.get(order) is some(some(booking)) { booking.promised.day_number() } else { none }
 }
 
-// Sends out the orders that are promised for today, and leaves the rest as they are.
-pub fn Ledger.send_due(edit self) {
+// Sends out the orders that are promised for today, and those in `pickups` whose wood is dry
+// enough. It leaves the rest as they are.
+pub fn Ledger.send_due(edit self, pickups: [OrderId] = []) {
   claim is_same_day(old self, self) and has_nothing_due(self, @book.outlook.today)
-  claim every order in 0..@requests.size { is_sent_if_due(old self, self, order) }
+  claim every order in 0..@requests.size {
+    is_sent_if_due(old self, self, order, pickups.has(order))
+  }
 
   for order in 0..@requests.size {
     invariant is_same_day(old self, self)
-    invariant every done in 0..order { is_sent_if_due(old self, self, done) }
-    invariant every later in order..@requests.size { is_left_alone(old self, self, later) }
+    invariant every done in 0..order { is_sent_if_due(old self, self, done, pickups.has(done)) }
+    invariant every later in order..@requests.size {
+      is_left_alone(old self, self, later) and keeps_order(old @book, @book, later)
+    }
 
-    @send_if_due(order)
+    @send_if_due(order, pickups.has(order))
   }
 }
 
-fn Ledger.send_if_due(edit self, order: OrderId) {
+fn Ledger.send_if_due(edit self, order: OrderId, is_pickup: Bool) {
   require order < @requests.size
-  claim is_same_day(old self, self) and is_sent_if_due(old self, self, order)
+  claim is_same_day(old self, self) and is_sent_if_due(old self, self, order, is_pickup)
+  claim leaves_others(old @book, @book, order)
   claim every other in 0..@requests.size {
     if other != order { is_left_alone(old self, self, other) }
   }
 
   promise = @book.promises.get(order) else return
-  lots = @book.release(order) else return
+  lots = @book.release(order, is_pickup) else return
   today = date_of(@book.outlook.today)
   @closed[order] = Booking { promised: date_of(promise.first_day), delivery: :made(today), lots }
 }
@@ -278,9 +285,10 @@ pub spec fn is_same_day(before: Ledger, after: Ledger) -> Bool {
     and every at, stack in after.book.stacks { stack.built == before.book.stacks[at].built }
 }
 
-pub spec fn is_sent_if_due(before: Ledger, after: Ledger, order: OrderId) -> Bool {
+pub spec fn is_sent_if_due(before: Ledger, after: Ledger, order: OrderId, is_pickup: Bool) -> Bool {
   outlook = before.book.outlook
-  if before.book.promises.get(order) is some(promise) and promise.day == outlook.today {
+  if before.book.promises.get(order) is some(promise)
+      and may_go_out(before.book, order, is_pickup) {
     after.closed.get(order) is some(some(booking))
       and booking.promised.day_number() == promise.first_day
       and booking.delivery is :made(date)

@@ -67,6 +67,26 @@ pub fn play(season: Season) -> Replay {
     }
   }
 
+  // No order goes out before the date first promised, except on the day of its own pickup.
+  claim if succeeds {
+    every order, row in season.orders {
+      if result.outcomes[order].current is some(booking) { is_early_only_for_pickup(booking, row) }
+    }
+  }
+
+  // Each day, both books send out wood, and are told of just that day's pickups.
+  claim if succeeds {
+    Ledger.send_due.calls.size == season.weather.size
+      and Legacy.deliver.calls.size == season.weather.size
+  }
+
+  claim before Ledger.send_due(ledger, pickups) {
+    ledger.book.outlook.today == model_day(season)
+      and are_pickups_on(pickups, season, model_day(season))
+  }
+
+  claim before Legacy.deliver(_, pickups) { are_pickups_on(pickups, season, model_day(season)) }
+
   // An order that's willing to wait is never just refused, and stays listed for as long as it
   // asked.
   claim if succeeds {
@@ -154,6 +174,7 @@ pub fn play(season: Season) -> Replay {
     invariant has_orders_before(yards.ledger.requests, season, season.first.day_number() + at)
     invariant Legacy.advance.calls.size == at
       and Legacy.build.calls.size == yards.ledger.book.stacks.size
+    invariant Ledger.send_due.calls.size == at and Legacy.deliver.calls.size == at
     invariant has_told_of_stacks(season, season.first.day_number() + at)
     invariant every order in 0..yards.ledger.requests.size {
       was_answered(order, first_day(yards.ledger, order))
@@ -168,6 +189,10 @@ pub fn play(season: Season) -> Replay {
       if closed is some(booking) { went_out_dry(booking, yards.ledger.requests[order]) }
     }
 
+    invariant every order, closed in yards.ledger.closed {
+      if closed is some(booking) { is_early_only_for_pickup(booking, season.orders[order]) }
+    }
+
     yards.today = date_of(season.first.day_number() + at)
     yards.build_and_cover(season)
     yards.cancel_orders(season)
@@ -177,8 +202,10 @@ pub fn play(season: Season) -> Replay {
     yards.ledger.review(read_outlook(edit yards.legacy, stacks, yards.today))
     yards.ledger.try_waiting_list()
     yards.place_orders(season)
-    yards.deliver_legacy()
-    yards.ledger.send_due()
+
+    pickups = pickups_on(season, yards.today)
+    yards.deliver_legacy(pickups)
+    yards.ledger.send_due(pickups)
     yards.note_changes()
     yards.legacy.advance(weather)
   }
@@ -200,6 +227,12 @@ spec fn went_out_dry(booking: Booking, request: Request) -> Bool {
     any read_outlook returned outlook {
       outlook.today == date.day_number() and is_dry(booking.lots, request, outlook)
     }
+  }
+}
+
+spec fn is_early_only_for_pickup(booking: Booking, row: OrderRow) -> Bool {
+  if booking.delivery is :made(date) and date.day_number() < booking.promised.day_number() {
+    row.pickup is some(pickup) and pickup.day_number() == date.day_number()
   }
 }
 
@@ -439,8 +472,23 @@ spec fn only_adds_orders(before: Ledger, after: Ledger) -> Bool {
     and every order in 0..before.requests.size { keeps_order(before.book, after.book, order) }
 }
 
-fn Yards.deliver_legacy(edit self) {
-  sent = @legacy.deliver([])
+// The orders whose customers come for their wood today.
+fn pickups_on(season: Season, today: Date) -> List<OrderId> {
+  claim are_pickups_on(result, season, today.day_number())
+
+  List<OrderId>
+    .filled_by(season.orders.size, order => order)
+    .filter(order => season.orders[order].pickup == today)
+}
+
+spec fn are_pickups_on(orders: [OrderId], season: Season, day: Int) -> Bool {
+  every order, row in season.orders {
+    orders.has(order) == (row.pickup is some(date) and date.day_number() == day)
+  }
+}
+
+fn Yards.deliver_legacy(edit self, pickups: [OrderId]) {
+  sent = @legacy.deliver(pickups)
   for order, edit legacy in @legacy_bookings {
     if edit legacy is some(booking) {
       if sent.has(order) {

@@ -36,6 +36,7 @@ pub data OrderRow {
   wanted: YardDate?,
   wait_until: YardDate?,
   cancelled: YardDate?,
+  pickup: YardDate?,
 }
 
 WeatherRow is csv.Csv
@@ -81,7 +82,8 @@ pub type Season {
 spec fn has_valid_dates(row: OrderRow, first: Date, last: Date) -> Bool {
   first <= row.placed <= last
     and (if row.wait_until is some(wait_until) { row.placed < wait_until })
-    and if row.cancelled is some(cancelled) { row.placed < cancelled <= last }
+    and (if row.cancelled is some(cancelled) { row.placed < cancelled <= last })
+    and if row.pickup is some(pickup) { row.placed < pickup <= last }
 }
 
 pub type Input = weather | stacks | orders
@@ -139,7 +141,7 @@ fn Season.read_orders(self, text: Str) -> List<OrderRow> {
   }
 
   var orders = List<OrderRow>()
-  for (line, row) in read_rows<OrderRow>(:orders, text, ["wait_until", "cancelled"]) {
+  for (line, row) in read_rows<OrderRow>(:orders, text, ["wait_until", "cancelled", "pickup"]) {
     @check_has_weather(:orders, line, row.placed)
     if row.wanted is some(wanted) and wanted < row.placed {
       fail bad_line(:orders, line, "it's wanted before it's placed")
@@ -149,20 +151,23 @@ fn Season.read_orders(self, text: Str) -> List<OrderRow> {
       fail bad_line(:orders, line, "wait_until: must be later than placed")
     }
 
-    if row.cancelled is some(cancelled) {
-      if cancelled <= row.placed {
-        fail bad_line(:orders, line, "cancelled: must be later than placed")
-      }
-
-      if cancelled > @last {
-        fail bad_line(:orders, line, "cancelled: {@outside_weather(cancelled)}")
-      }
-    }
-
+    @check_later_in_season(line, "cancelled", row.cancelled, row.placed)
+    @check_later_in_season(line, "pickup", row.pickup, row.placed)
     orders.push(row)
   }
 
   orders
+}
+
+fn Season.check_later_in_season(self, line: Int, column: Str, cell: Date?, placed: Date) {
+  date = cell else return
+  if date <= placed {
+    fail bad_line(:orders, line, "{column}: must be later than placed")
+  }
+
+  if date > @last {
+    fail bad_line(:orders, line, "{column}: {@outside_weather(date)}")
+  }
 }
 
 fn Season.check_has_weather(self, input: Input, line: Int, date: Date) {

@@ -61,10 +61,15 @@ test problem_in {
   "cancelled", "2026-05-01"   => "line 2: cancelled: must be later than placed"
   "cancelled", "2026-04-30"   => "line 2: cancelled: must be later than placed"
   "cancelled", "2026-05-03"   => "line 2: cancelled: 2026-05-03 is outside the weather's days, 2026-05-01 to 2026-05-02"
+  "pickup", ""                => "none"
+  "pickup", "2026-05-02"      => "none"
+  "pickup", "2026-05-01"      => "line 2: pickup: must be later than placed"
+  "pickup", "2026-04-30"      => "line 2: pickup: must be later than placed"
+  "pickup", "2026-05-03"      => "line 2: pickup: 2026-05-03 is outside the weather's days, 2026-05-01 to 2026-05-02"
 }
 
 test "an optional column that isn't a date is refused with its line and column" {
-  column = each("wait_until", "cancelled")
+  column = each("wait_until", "cancelled", "pickup")
   expect problem_in(column, each("yes", "2026-02-30")).starts_with("line 2: {column}: ")
 }
 
