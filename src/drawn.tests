@@ -27,12 +27,14 @@ pub data SomeOrder {
   wait: Offset,
   wait_until: Soon?,
   cancelled: Soon?,
+  pickup: Soon?,
 }
 
 // With no surprises, the weather is normal and no stack is covered, so every forecast comes true.
 pub data SomeSeason {
   has_surprises: Bool,
   has_cancellations: Bool,
+  has_pickups: Bool,
   is_wet: [Bool; 3],
   stacks: [SomeStack; 4],
   orders: [SomeOrder; 8],
@@ -70,7 +72,7 @@ fn SomeOrder.date_cell(self, days_later: Int?) -> Text {
 }
 
 pub fn SomeSeason.orders_file(self) -> Text {
-  var file = samples.orders_header_with("wait_until,cancelled")
+  var file = samples.orders_header_with("wait_until,cancelled,pickup")
   for order in @orders {
     wood = "{order.species},{100 * order.size},{order.measure},{order.limit}"
     cancelled = if @has_cancellations { order.cancelled } else { none }
@@ -78,6 +80,7 @@ pub fn SomeSeason.orders_file(self) -> Text {
       order.date_cell(order.wait),
       order.date_cell(order.wait_until),
       order.date_cell(cancelled),
+      order.date_cell(if @has_pickups { order.pickup } else { none }),
     ]
     file.add("Mari,{after(order.placed)},{wood},{dates.join(",")}\n")
   }

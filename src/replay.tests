@@ -112,7 +112,7 @@ test "in any season, customers get whole orders of dry wood that was there to se
       left[lot.stack] -= lot.liters
       expect season.stacks[lot.stack].species == order.species
       if booking.delivery is :made(date) {
-        expect date >= booking.promised
+        expect date >= booking.promised or date == order.pickup
         expect moisture_on(season, lot.stack, date) <= order.max_moisture_percent.units
       }
     }
@@ -121,6 +121,7 @@ test "in any season, customers get whole orders of dry wood that was there to se
     if not some_season.has_surprises {
       expect booking.delivery == :made(booking.promised)
         or booking.delivery == :expected(booking.promised)
+        or (booking.delivery is :made(date) and date == order.pickup and date < booking.promised)
     }
   }
 
@@ -167,8 +168,10 @@ fn old_order(season: Season, order: OrderId, earlier: [OldOrder?]) -> OldOrder? 
     forecast = pile_on(season, stack, row.placed).forecast(row.placed)
     days = forecast[wait..].find_where(reading => reading <= limit) else continue
     promised = Date.from_day_number(row.placed.day_number() + wait + days)
-    delivered = promised.through(season.last)
-      .first_where(date => pile_on(season, stack, date).reading() <= limit)
+    delivered = row.placed.through(season.last).first_where(date => {
+      (date >= promised or date == row.pickup) and pile_on(season, stack, date).reading() <= limit
+    })
+
     is_too_late = delivered is some(date) and row.cancelled is some(asked) and date < asked
     cancelled = if is_too_late { none } else { row.cancelled }
     return OldOrder { lot: Lot { stack, liters }, promised, delivered, cancelled }
@@ -282,5 +285,24 @@ test "in any season, new and listed orders take their turns at the free wood, da
     }
 
     morning = evening
+  }
+}
+
+test "in any season, the new book lets a pickup go just when all of the order's wood is dry" (
+  some_season: SomeSeason,
+) {
+  set_time_limit(300s)  // Every run replays three months in Python.
+  season = SomeSeason { ..some_season, has_pickups: true }.read()
+  replay = play(season)
+  for order, row in season.orders {
+    pickup = row.pickup else continue
+    booking = last_told(replay, order, pickup)?.current else continue
+    if booking.delivery is :cancelled(_) { continue }
+    if booking.delivery is :made(date) and date < pickup { continue }
+
+    limit = row.max_moisture_percent.units
+    is_dry = booking.lots.all(lot => pile_on(season, lot.stack, pickup).reading() <= limit)
+    expect (booking.delivery == :made(pickup)) == is_dry
+    if is_dry { expect replay.outcomes[order].current == booking }
   }
 }
