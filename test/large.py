@@ -1,8 +1,8 @@
 #!/usr/bin/env python3
 """Replays a busy, oversold year with a wet summer, and checks every order, listed or not.
 
-With --waiting, every order is willing to wait, and some are cancelled. By hand, it also takes the
-numbers of stacks and orders as arguments.
+With --waiting, every order is willing to wait, and some are cancelled. With --pickups, half of the
+customers come for their wood. By hand, it also takes the numbers of stacks and orders as arguments.
 """
 import csv
 import os
@@ -17,7 +17,8 @@ sys.path.insert(0, os.path.join(os.path.dirname(os.path.abspath(__file__)), ".."
 import yard
 
 is_waiting = "--waiting" in sys.argv
-stack_count, order_count = map(int, sys.argv[1 + is_waiting :] or (100, 1000))
+has_pickups = "--pickups" in sys.argv
+stack_count, order_count = map(int, sys.argv[1 + is_waiting + has_pickups :] or (100, 1000))
 rng = random.Random(1)
 TEMPERATURE = [-4, -4, 0, 6, 12, 15, 18, 16, 12, 6, 1, -2]
 HUMIDITY = [88, 85, 76, 68, 65, 88, 88, 77, 82, 86, 89, 89]
@@ -46,6 +47,7 @@ with open("stacks.csv", "w") as file:
 
 with open("orders.csv", "w") as file:
     optional = ["wait_until", "cancelled"] if is_waiting else []
+    optional += ["pickup"] if has_pickups else []
     print("customer,placed,species,liters,measure,max_moisture_percent,wanted", *optional, sep=",", file=file)
     for number in range(order_count):
         placed = rng.randrange(240)
@@ -55,6 +57,8 @@ with open("orders.csv", "w") as file:
         if is_waiting:
             row.append(day(placed + rng.randint(1, 500)))
             row.append(day(rng.randint(placed + 1, 364)) if rng.random() < 0.1 else "")
+        if has_pickups:
+            row.append(day(rng.randint(placed + 1, 364)) if rng.random() < 0.5 else "")
         print(*row, sep=",", file=file)
 
 command = [os.environ["PROGRAM"], "--journal", "weather.csv", "stacks.csv", "orders.csv"]
@@ -127,6 +131,29 @@ for name, stack in stacks.items():
             sky = yard.Weather(*(float(row[field]) for field in yard.Weather._fields))
             kept, added = yard.drying_step(stack["species"], is_covered, sky)
             moisture = moisture * kept + added
+
+# In either book, an order that holds wood on the day of its pickup goes out just if that's all dry.
+# Nothing else goes out before its date, and nothing changes once it has gone.
+history = {customer: [] for customer in orders}
+for today, customer, *books in re.findall(r"^(\S+) (C\d+), .*\n +old: (.*)\n +new: (.*)", journal, re.MULTILINE):
+    history[customer].append((today, books))
+for book in 0, 1:
+    early = too_wet = 0
+    for customer, order in orders.items():
+        pickup, limit = order.get("pickup", ""), 10 * int(order["max_moisture_percent"])
+        on_pickup = ""
+        for today, books in history[customer]:
+            if today <= pickup:
+                on_pickup = books[book]
+            if dates := re.match(r"promised (\S+), delivered (\S+),", books[book]):
+                assert dates[2] >= dates[1] or dates[2] == pickup, books
+                assert books[book] == ended[customer][book], books
+        if f"delivered {pickup}," in on_pickup or lots_of(on_pickup) and "delivered" not in on_pickup:
+            is_dry = all(readings[name, pickup] <= limit for name in lots_of(on_pickup))
+            assert ("delivered" in on_pickup) == is_dry, on_pickup
+            early += is_dry and pickup < re.match(r"promised (\S+),", on_pickup)[1]
+            too_wet += not is_dry
+    assert (early > 0 and too_wet > 0) == has_pickups
 
 # Each order is whole, and went out dry. Every liter is sold, promised or left to sell.
 for customer, (_, new) in ended.items():
