@@ -37,10 +37,10 @@ other numbers have at most one decimal place.
 |-|-|
 | Weather, a row for each day in turn | `date`, `temperature_c` (-60 to 60), `humidity_percent`, `rain_mm` |
 | Stacks | `stack` (its name), `species` (birch or alder), `built`, `stacked_liters`, `moisture_percent`, `covered` (a date, or empty) |
-| Orders | `customer`, `placed`, `species`, `liters`, `measure` (loose or stacked), `max_moisture_percent`, `wanted` (the earliest date, or empty), and optionally `wait_until` and `cancelled` (each a date, or empty) |
+| Orders | `customer`, `placed`, `species`, `liters`, `measure` (loose or stacked), `max_moisture_percent`, `wanted` (the earliest date, or empty), and optionally `wait_until`, `cancelled` and `pickup` (each a date, or empty) |
 
-`wait_until` and `cancelled` must be later than `placed`, and `cancelled` within the weather's days.
-[NOTES.md](NOTES.md) has the finer rules.
+`wait_until`, `cancelled` and `pickup` must be later than `placed`, and the last two within the weather's
+days. [NOTES.md](NOTES.md) has the finer rules.
 
 ## Waiting and cancelling
 An order with `wait_until` that the new book can't promise goes on the waiting list, holding no wood.
@@ -56,6 +56,16 @@ refused the order. The report and the journal tell of these as:
     left the waiting list 2026-06-03
     promised 2026-09-01, cancelled 2026-06-04
 
+## Picking up early
+On an order's `pickup` date, each book sends out the wood that it holds for the order, along with that
+day's other deliveries. The date first promised stays as it was, and the pickup reads like any delivery:
+
+    promised 2026-09-01, delivered 2026-07-14, from B1 (4000 l)
+
+**Wood that's too wet isn't released, even for a pickup.** If any of the order's wood is above its limit
+that day, that book keeps the whole order open, and prints nothing about the pickup. Nor does anything
+change in a book that holds no wood for the order. A pickup isn't kept for a later day.
+
 ## How far to trust the drying model
 Every moisture and date comes from the old module's model, so check the wood before it goes out.
 - **Its drying rates aren't measured.** Real stacks may dry faster or slower.
@@ -68,13 +78,16 @@ to the replay's result, and stop short of the printed text.
 - No stack is promised for more liters than it has left. When the season ends, each liter of a stack
   is in one customer's order or is left to sell.
 - Wood is released only if it's the order's species, and the moisture that Python gave for that stack
-  on that day meets the order's limit.
+  on that day meets the order's limit. That goes for a pickup too.
 - Placing an order, or promising one from the waiting list, changes nobody else's date or stacks.
-- Unless it's cancelled, a promised order always has all of its wood set aside, and is released whole.
-  A release takes nothing else from any stack.
+- Unless it's cancelled, a promised order always has all of its wood set aside, and is released whole
+  and only once. A release takes nothing else from any stack, whether it's a delivery or a pickup.
 - Every order is put to the book on the day that it's placed, and again only while it's willing to
   wait. The book's answer is the date that's recorded as promised. No order goes out before that date,
-  or before it's wanted, and none ends the season expected on a day that has come.
+  or before it's wanted, except on its own `pickup` date. None ends the season expected on a day that
+  has come.
+- On its `pickup` date, an open order goes out if all of its wood is of its species and dry enough.
+  Otherwise the pickup leaves it as it was.
 - A first promise is for the earliest day on which the order is wanted and enough free wood is forecast
   to suit it. A try fails only if there's no such day.
 - No order gets its first promise while one placed before it is on the list and has such a day.
@@ -95,7 +108,7 @@ for an older order, and a later order may by then have taken the spare dry wood.
 
 Of the comparison:
 - The Python module is given each day's weather in turn, and each stack and roof on its own day, as
-  the rows have them. So is any order that it's asked to reserve or cancel.
+  the rows have them. So is each pickup, and any order that it's asked to reserve or cancel.
 - Given what the replay recorded for both books, the list of customers has every one whose dates or
   stacks differ, and nobody else. Each order that differs is on it once, under its own customer.
 
@@ -109,8 +122,9 @@ Of the comparison:
   proved.
 - The printed text: the list of customers, what's left to sell and the journal. The list is read back
   whole for generated outcomes, and a year of 1,000 orders is checked against its own journal.
-- The old module's promises, cancellations and deliveries, and the replay's record of them. Generated
-  seasons are compared with a plain model, for every order on every day.
+- The old module's promises, cancellations, deliveries and pickups, and the replay's record of them.
+  Generated seasons are compared with a plain model, for every order on every day.
+- That a season with no pickups prints as it did before there were any.
 - The drying model and its glue. Readings and forecasts are compared exactly with a second statement of
   the model, src/drying_model.tests, and with a few figures worked by hand. That shows when the model
   changes, but not that it's true of real wood.
