@@ -34,3 +34,54 @@ since settled them as they stand, and NOTES.md and README.md have the rules.
   | Anyone, as before | 4,532 | 784 | 37,382 | 136 |
   | Only newer orders, as now | 4,512 | 776 | 40,732 | 25 |
   | Nobody | 4,512 | 933 | 57,987 | 13 |
+
+## 2027-01-07
+Read the spec, the code and the claims, with most care for the waiting list, cancellations and pickups.
+Ran the built program on odd and damaged CSV, the edges of each date, the largest numbers, a pipe and a
+full disk. Checked the journals of 2,000 generated seasons day by day against a separate script: stock,
+species, dryness, pickups, the old module's record, and the earliest day for each late order. None broke
+SPEC.md's rules on stock or moisture, and nothing panicked. The slowest large year, with 1,000 stacks
+and 1,000 orders, took 41 s.
+
+The cases below run from 2026-04-01 to 2026-10-31, in the module's normal weather. A "wet June" has
+12 degrees, 93% humidity and 10 mm each day. All wood is birch, and all limits are 20%.
+
+### Bugs, not yet fixed
+1. **A column headed `Cancelled` or `Pickup` is dropped without a word.** B1 has 9,000 l at 18%, built
+   and covered on April 1, and the orders are:
+
+       customer,placed,species,liters,measure,max_moisture_percent,wanted,Cancelled
+       Mari,2026-04-01,birch,6000,loose,20,2026-09-01,2026-06-04
+
+   The order should be cancelled, or else the file refused, since the answer is wrong otherwise. The
+   program exits with 0, has both books deliver it on September 1, and leaves 5,000 l to sell in place of
+   9,000. `canceled`, `pick_up`, and `pickup` with a no-break space after it are dropped too. Ignoring an
+   unrelated column, such as a phone number, would be fair.
+2. **A space beside a quoted cell gets the file refused.** The orders are:
+
+       placed, customer, species, liters, measure, max_moisture_percent, wanted
+       2026-04-01, "Tamm, Mari", birch, 6000, loose, 20,
+
+   They should be read, since NOTES.md says that spaces around a cell are ignored. The program exits with
+   2 and "line 2: an unquoted cell contains a quote". A space after the closing quote is refused too.
+3. **A split order can skip an older stack.** A, B and C are built in that order, all at 18%, with 1,000,
+   1,000 and 3,000 l. Mari orders 4,000 l stacked, with no date. NOTES.md says that it's "split from the
+   oldest on", which gives A 1,000, B 1,000 and C 2,000. The program gives A 1,000 and C 3,000, and leaves
+   B to sell. A test in src/allocation.tests expects such a skip, so it may be the note that's wrong.
+
+### For the owner to decide
+In the first three, Open (45%) and then Shed (18%, covered) each have 5,000 l on April 1. Each order is
+for 5,000 l stacked, and Mari's is placed a day before Jaan's.
+- **A pickup of wet wood leaves no trace,** which is the open question in NOTES.md. Mari orders for
+  September 1, gets Open, and comes on May 1. Both books keep the order and deliver it in September,
+  though Shed is dry and unsold. Not even the journal mentions her visit. If she did take the wood, the
+  books are wrong and nothing says so.
+- **A move can spoil a pickup.** Mari wants July 15 and gets Open. Jaan wants September 15 and gets Shed.
+  In a wet June the new book swaps them, so his pickup on June 25 sends nothing. The old module's goes out.
+- **A newer customer's pickup can cost an older one her date.** If Jaan picks up Shed on May 1, there's
+  nothing to swap, and Mari gets her wood on September 12. With no pickup, both are on time.
+- **One day's delay can cost an order the wood that would have kept its promise.** A and B each have
+  5,000 l at 45%, in the open. Mari has A and Jaan has B, both for August 15. After a wet June, both are
+  put off to September 12 on July 1. B is covered on July 2, and would now keep Jaan's first date, but
+  Mari is given it and he stays late. NOTES.md says that a promise that its own wood can still keep is
+  never broken to help another. That holds only for an order's latest date.
