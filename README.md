@@ -73,8 +73,9 @@ Every moisture and date comes from the old module's model, so check the wood bef
   in wet weather, a stack that's wetter than that can read drier in the open than under a roof.
 
 ## What's proved
-These hold for the new book, whatever moisture Python reports. They run from the rows that were read
-to the replay's result, and stop short of the printed text.
+These hold for the new book, whatever moisture Python reports. Three steps around them are only tested:
+reading the files, printing the result, and giving the book a forecast for every stack under that
+stack's own species.
 - No stack is promised for more liters than it has left. When the season ends, each liter of a stack
   is in one customer's order or is left to sell.
 - Wood is released only if it's the order's species, and the moisture that Python gave for that stack
@@ -82,15 +83,15 @@ to the replay's result, and stop short of the printed text.
 - Placing an order, or promising one from the waiting list, changes nobody else's date or stacks.
 - Unless it's cancelled, a promised order always has all of its wood set aside, and is released whole
   and only once. A release takes nothing else from any stack, whether it's a delivery or a pickup.
-- Every order is put to the book on the day that it's placed, and again only while it's willing to
-  wait. The book's answer is the date that's recorded as promised. No order goes out before that date,
-  or before it's wanted, except on its own `pickup` date. None ends the season expected on a day that
-  has come.
-- On its `pickup` date, an open order goes out if all of its wood is of its species and dry enough.
-  Otherwise the pickup leaves it as it was.
+- Every order is tried on the day that it's placed, and later only while it's willing to wait. The date
+  that the book then gives it is the one recorded as promised.
+- No order goes out before that date, or before it's wanted, except on its own `pickup` date.
+- An order that's still expected when the season ends is expected after its last day.
+- On its `pickup` date, an open order goes out if all the wood that it holds by then is of its species
+  and dry enough. Otherwise the pickup leaves it as it was.
 - A first promise is for the earliest day on which the order is wanted and enough free wood is forecast
   to suit it. A try fails only if there's no such day.
-- No order gets its first promise while one placed before it is on the list and has such a day.
+- No order gets its first promise while one placed before it is on the waiting list and could have one.
 - An order with `wait_until` is never just refused. It holds no wood while it's listed, and leaves the
   list only when it's promised, when it's cancelled, or on its last day.
 - A cancellation frees exactly the wood that the order still holds, and nobody else's. An order never
@@ -98,25 +99,27 @@ to the replay's result, and stop short of the printed text.
 - A loose order is rounded up to a whole stacked liter, and loose stock is rounded down.
 
 Each time that the book is given a new forecast:
-- An order's date isn't pushed back if its own wood can still keep it.
+- An order's latest date isn't pushed back if its own wood can still keep it. But once it's been delayed,
+  an older order may take wood that would have brought it back to the date first promised.
 - An order with a date is on stacks that are forecast to be dry enough on that date.
 - An order keeps its stacks if it and all older orders are still on time with the wood that they have.
   An order's age counts from its first promise.
 
 That doesn't guarantee a date. Rain can still slow an order's stack, including one that it was moved to
-for an older order, and a later order may by then have taken the spare dry wood.
+for an older order, and a later order may by then have taken the spare dry wood. Nor does it guarantee
+a pickup, since an order can be moved to wood that's still wet on that day.
 
 Of the comparison:
-- The Python module is given each day's weather in turn, and each stack and roof on its own day, as
-  the rows have them. So is each pickup, and any order that it's asked to reserve or cancel.
-- Given what the replay recorded for both books, the list of customers has every one whose dates or
-  stacks differ, and nobody else. Each order that differs is on it once, under its own customer.
+- The Python module is given every day's weather, and every stack, roof and pickup, each on its own day.
+  It's never given an order or a cancellation on the wrong day. That it gets them all is only tested.
+- The list of customers has everyone whose recorded dates or stacks differ between the books, and nobody
+  else. Each order that differs is on it once, under its own customer.
 
 ## What's only tested
 - That a delayed order gets the earliest day that's possible without moving an older one, is left with
   no date only if there's none, and that the search ends. Generated yards are compared with a
   brute-force answer.
-- That cancelled wood goes to a delayed order before the waiting list.
+- That the waiting list is tried every day, and that cancelled wood goes to a delayed order first.
 - That wood which is still waiting with no date is of the order's species.
 - Turning the files' text into rows. That the rows are then sorted, and fall on the season's days, is
   proved.
