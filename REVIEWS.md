@@ -85,3 +85,54 @@ for 5,000 l stacked, and Mari's is placed a day before Jaan's.
   put off to September 12 on July 1. B is covered on July 2, and would now keep Jaan's first date, but
   Mari is given it and he stays late. NOTES.md says that a promise that its own wood can still keep is
   never broken to help another. That holds only for an order's latest date.
+
+## 2027-01-07, a second look
+Looked where the review above didn't. Its three bugs are still open, as the code hasn't changed since.
+- Searched the journals of 5,000 small, wet seasons for moves, splits and delays that weren't needed.
+  That found the bug below, and the first case for the owner.
+- Replayed 300 seasons with waiting, cancellations and pickups in four other ways: with the days' rows
+  in reverse, without the alder, cut short, and with ten times the liters. The journals always agreed.
+- Tried other ways to write numbers and dates, repeated columns and rows, other encodings, and names
+  that look alike. Ran the program through a link, from another folder, beside a stray yard.py, and
+  eight times at once. Each run was right, or refused its input with a message.
+- Five years of 100 stacks and 700 orders each took 40 s. So did a wet season of 2,000 small stacks and
+  500 orders. Nothing panicked.
+
+The cases below have the same season, weather and "wet June" as above. Stacks are built on April 1 in
+the open, and orders are for 5,000 l of stacked birch at up to 20%, unless it says otherwise.
+
+### Bug, not yet fixed
+1. **An order that's moved for an older one is split, though one stack has room for all of it.** That can
+   make it late. June is wet, and the files are:
+
+       stack,species,built,stacked_liters,moisture_percent,covered
+       Rest,birch,2026-04-01,1000,50,
+       Open,birch,2026-04-01,5000,45,
+       Shed,birch,2026-04-01,5000,18,2026-04-01
+
+       customer,placed,species,liters,measure,max_moisture_percent,wanted
+       Mari,2026-04-01,birch,5000,stacked,20,2026-07-15
+       Jaan,2026-04-02,birch,5000,stacked,20,2026-09-15
+       Kadri,2026-06-10,birch,1000,stacked,20,2026-09-15
+
+   On June 5, Mari takes Shed from Jaan, which leaves all of Open free. He should get Open, since NOTES.md
+   says that an order takes the oldest suitable stack "that has room for all that it needs". The program
+   gives him Rest (1,000 l) and Open (4,000 l). Kadri then buys what's left of Open, Rest dries slowly,
+   and he gets his wood on September 28, while she's on time. With Rest listed last, he gets all of Open
+   and is on time, and the delay is hers.
+
+### For the owner to decide
+- **An older customer can lose six weeks to save a newer one three days, next spring.** A (45%) and then
+  B (30%) each have 5,000 l. Mari orders on April 1 and gets A. Jaan orders the next day, at up to 18%,
+  and gets B. Both want August 1. A wet June spoils his date first, and he ends up expected on 2027-05-05.
+  B would keep her date, but it's held for him, and she's served from A on September 12. Had they
+  swapped, she'd be on time, and A would be ready for him on 2027-05-08. Should a promise that's already
+  broken give way to an older one that can still be kept? README.md reads as if it does, where it says
+  that a delayed order gets the earliest day "that's possible without moving an older one".
+- **A first promise never gets earlier, even beside dry wood that nobody wants.** Green (5,000 l, 45%) is
+  built on July 15. Mari orders the next day with no date, and is promised 2027-05-02. Shed (5,000 l, 18%,
+  covered) is built on July 17, and is still unsold when the season ends. `wait_until` makes no
+  difference. Without Green, `wait_until` would have listed her, and she'd have had Shed on July 17.
+- **The report says nothing of a customer whom both books fail alike.** Open (5,000 l, 45%) is the only
+  stack, and Mari is promised July 15. After a wet June both books deliver on September 12. The report
+  says that "0 of 1" orders differ, which is all that SPEC.md asks, and only the journal shows the delay.
