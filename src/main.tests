@@ -730,3 +730,34 @@ test "a book whose wood is too wet on the day of a pickup keeps the order as it 
     expect run_command("--journal {all_files}") == CommandResult { stdout }
   })
 }
+
+const dry_stack = "B1,birch,2026-06-01,9000,18,2026-06-01"
+
+test "a misspelled column of the orders is bad input" with scenarios {
+  column = each("Cancelled", "canceled", "pick_up")
+  order_rows = "Mari,2026-06-01,birch,6000,loose,20.0,2026-09-01,2026-06-04"
+  in_june([june, june, june, june], dry_stack, column, order_rows, () => {
+    stderr =
+      "firewood: the orders file: line 2: there's text in an unknown column, named {column}\n"
+    expect run_command(all_files) == CommandResult { exit_code: 2, stderr }
+  })
+}
+
+test "the yard's own columns, empty ones and the other files' extra ones are ignored"
+    with scenarios {
+  var weather_file = "date,temperature_c,humidity_percent,rain_mm,wind\n"
+  for day in 1..=4 { weather_file.add("2026-06-0{day},{june},3\n") }
+  stacks_file = "{samples.stacks_header.trim_end()},place\n{dry_stack},north\n"
+  orders_file = samples.orders_header_with("cancelled,#phone,note,")
+    + "Mari,2026-06-01,birch,6000,loose,20.0,2026-09-01,2026-06-04,555 0101, ,\n"
+  with_files(weather_file, stacks_file, orders_file, () => {
+    stdout = """
+      Orders that differ from 2026-06-01 to 2026-06-04: 0 of 1
+
+      Left to sell:
+        B1: 9000 l of birch stacked, or 13500 l loose
+
+      """
+    expect run_command(all_files) == CommandResult { stdout }
+  })
+}
