@@ -113,3 +113,51 @@ test "a damaged file is read or refused, and doesn't panic" (position: u8, byte:
   row[Int(position) % row.size] = byte
   _ = problem(orders: row.utf8_lossy())
 }
+
+// Most headings are one slip away from a column that the orders can do without.
+type Optional = wait_until | cancelled | pickup
+type Heading = known(Optional) | upper(Optional) | cut(Optional, u8) | marked(Optional) | any(Text)
+
+fn Heading.text(self) -> Text {
+  match self {
+    :known(column) => " {column} "
+    :upper(column) => column.name.upper_ascii()
+    :cut(column, size) => column.name.first_bytes(Int(size) % column.name.size)
+    :marked(column) => "#{column}"
+    :any(text) => text
+  }
+}
+
+table Cell | text: Str {
+  empty    | ""
+  spaces   | " \t "
+  date     | "2026-05-02"
+}
+
+type Position = Int where 0 <= it <= 7
+
+test "whatever its name and place, a filled column of the orders is read or refused, unless it has a #" (
+  heading: Heading,
+  position: Position,
+  cells: [Cell; 2],
+) {
+  order = "Mari,2026-05-01,birch,1,loose,20,"
+  var file = csv.Writer.for_programs(',')
+  for at, line in [orders_header.trim_end(), order, order] {
+    var row = line.split(',').map(cell => Text(cell))
+    row.insert(position, if at == 0 { heading.text() } else { cells[at - 1].text })
+    file.write_row(row)
+  }
+
+  name = Text(heading.text().trim())
+  is_repeated = orders_header.trim_end().split(',').has(name)
+  matters = cells.has(:date) and not name.starts_with("#")
+  season = Season.read(weather_header + two_days, stacks_header, file.take_text()) catch bad {
+    if is_repeated { return }
+    expect matters and Optional.from_name(name) is none
+    expect bad.message.contains(if name.is_empty() { "column {position + 1}" } else { name })
+    return
+  }
+
+  expect (season != read(orders: "{order}\n{order}")) == matters
+}
