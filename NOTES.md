@@ -24,6 +24,7 @@
 10. An order that's picked up goes out whole, and only once.
 11. A pickup takes only the wood that's set aside for that order, and nobody else's.
 12. Pickups change nothing that's printed for a season that has none.
+13. Every filled column of the orders is read or refused, unless its name begins with `#`.
 
 ## Other rules
 - The season is the days in the weather file. A stack or an order dated outside it is an error, though
@@ -66,5 +67,7 @@
   and its cancellation stands in for its delivery.
 - A day's journal entries for orders are in the order placed. A failed try that changes nothing gets none.
 - Spaces around a cell or a column's name are ignored.
+- An unknown column of the orders is reported at its first filled line, by its position if it has no
+  name. No two columns can share a name, even if they're ignored.
 - Names of customers and stacks are compared without regard to case. Two stacks can't share a name.
 - Dates are in the years 1 to 9997, so that the forecast fits Python's calendar.

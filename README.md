@@ -42,6 +42,10 @@ other numbers have at most one decimal place.
 `wait_until`, `cancelled` and `pickup` must be later than `placed`, and the last two within the weather's
 days. [NOTES.md](NOTES.md) has the finer rules.
 
+Spell the columns' names just as above. In the orders, any other column with anything but spaces in it
+is bad input, even one with no name. To keep a column of your own there, begin its name with `#`, as in
+`#phone`, and it's ignored. Extra columns in the weather and the stacks are always ignored.
+
 ## Waiting and cancelling
 An order with `wait_until` that the new book can't promise goes on the waiting list, holding no wood.
 It's tried again each day, up to and including that date. The list is tried in the order placed, after

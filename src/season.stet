@@ -190,14 +190,22 @@ fn read_rows<T: csv.Csv + Owned>(
     reader.rename_columns(name => name.trim())
 
     // Decoding would miss this in a file with no rows, such as the wrong file.
-    for column in csv.column_names<T>() {
+    columns = csv.column_names<T>()
+    for column in columns {
       if not reader.names.has(column) and not optional_columns.has(column) {
         fail bad_line(input, 1, "there's no column named {column}")
       }
     }
 
     options = csv.RecordOptions { allow_missing: optional_columns, trim_cells: true }
-    while reader.next() { rows.push((reader.line, reader.decode<T>(options))) }
+    while reader.next() {
+      // Nothing else would show that an optional column of the orders is misspelled.
+      if input is :orders and unknown_column(reader.names, reader.row, columns) is some(column) {
+        fail bad_line(input, reader.line, "there's text in {column}")
+      }
+
+      rows.push((reader.line, reader.decode<T>(options)))
+    }
   } catch e {
     fail match e {
       BadInput(bad) => bad
@@ -207,6 +215,22 @@ fn read_rows<T: csv.Csv + Owned>(
   }
 
   rows
+}
+
+const spaces = ascii_set(" \t")
+
+// Describes the first column that's filled in this row, and is neither known nor marked with a #.
+fn unknown_column(names: [Text], row: [Text], known: [Text]) -> Text? {
+  for at, name in names {
+    if known.has(name) or name.starts_with("#") or row[at].trim_chars(spaces).is_empty() {
+      continue
+    }
+
+    if name.is_empty() { return "column {at + 1}, which has no name" }
+    return "an unknown column, named {name}"
+  }
+
+  none
 }
 
 fn bad_line(input: Input, line: Int, message: Str) -> BadInput {

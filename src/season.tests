@@ -66,6 +66,12 @@ test problem_in {
   "pickup", "2026-05-01"      => "line 2: pickup: must be later than placed"
   "pickup", "2026-04-30"      => "line 2: pickup: must be later than placed"
   "pickup", "2026-05-03"      => "line 2: pickup: 2026-05-03 is outside the weather's days, 2026-05-01 to 2026-05-02"
+  "note", " "                 => "none"
+  "#phone", "555"             => "none"
+  " #", "555"                 => "none"
+  "phone #", "555"            => "line 2: there's text in an unknown column, named phone #"
+  "pickup\u{a0}", "x"         => "line 2: there's text in an unknown column, named pickup\u{a0}"
+  "", "x"                     => "line 2: there's text in column 8, which has no name"
 }
 
 test "an optional column that isn't a date is refused with its line and column" {
