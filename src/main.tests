@@ -761,3 +761,28 @@ test "the yard's own columns, empty ones and the other files' extra ones are ign
     expect run_command(all_files) == CommandResult { stdout }
   })
 }
+
+const two_days = "{samples.weather_header}2026-06-01,{june}\n2026-06-02,{june}\n"
+
+test "spaces beside a quoted cell are ignored" with scenarios {
+  stacks_file = "{samples.stacks_header} \"B1\" ,birch,2026-06-01,9000,18,2026-06-01\n"
+  orders_file = """
+    customer, "placed" , species, liters, measure, max_moisture_percent, wanted
+    Mari, 2026-06-01, birch, 6000, "loose", 20.0,\u{20}
+     "Kask, Jaan" , 2026-06-02, birch, 5000, stacked, 20.0,\u{20}
+    """
+  with_files(two_days, stacks_file, orders_file, () => {
+    stdout = """
+      Orders that differ from 2026-06-01 to 2026-06-02: 1 of 2
+
+      Kask, Jaan
+        Ordered 2026-06-02, 5000 l of stacked birch at up to 20.0%: dates and stacks differ
+          old: refused
+          new: promised 2026-06-02, delivered 2026-06-02, from B1 (5000 l)
+
+      No wood is left to sell.
+
+      """
+    expect run_command(all_files) == CommandResult { stdout }
+  })
+}

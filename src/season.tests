@@ -114,6 +114,32 @@ test "spaces around a column's name are ignored, as they are around a cell" {
   ) == Season.read(weather, stacks, orders)
 }
 
+fn with_quotes(file: Str, open: Str, close: Str) -> Text {
+  file.lines().map(line => "{open}{line.replace(",", "{close},{open}")}{close}\r\n").join("")
+}
+
+test "spaces outside the quotes are ignored in every cell of all three files" {
+  weather = weather_header + two_days
+  stacks = stacks_header + "A,birch,2026-05-01,1,45,"
+  orders = orders_header + "Mari,2026-05-01,birch,1,loose,20,"
+  (open, close) = (each("\"", " \"", "\t \""), each("\"", "\" ", "\" \t"))
+  expect Season.read(
+    with_quotes(weather, open, close),
+    with_quotes(stacks, open, close),
+    with_quotes(orders, open, close),
+  ) == Season.read(weather, stacks, orders)
+}
+
+test "any other stray quote, or text after a closing one, is refused" {
+  (name, message) = each(
+    (`Mari "Tamm"`, "an unquoted cell contains a quote"),
+    (` "Mari" Tamm`, "there's text after a cell's closing quote"),
+    (`"Mari" "Tamm"`, "there's text after a cell's closing quote"),
+    (` "Mari`, "a quote isn't closed"),
+  )
+  expect problem(orders: "{name},2026-05-01,birch,1,loose,20,") == "orders: line 2: {message}"
+}
+
 test "a damaged file is read or refused, and doesn't panic" (position: u8, byte: u8) {
   var row = copy "\"Mari\",2026-05-01,birch,1000,loose,20.5,2026-10-01\n".bytes
   row[Int(position) % row.size] = byte
