@@ -66,7 +66,8 @@
 - In that comparison, an order that was never promised counts as refused. A cancelled one has no stacks,
   and its cancellation stands in for its delivery.
 - A day's journal entries for orders are in the order placed. A failed try that changes nothing gets none.
-- Spaces around a cell or a column's name are ignored.
+- Spaces around a cell or a column's name are ignored, even outside its quotes, and a tab counts as a
+  space. Any other stray quote, or text after a closing one, is bad input.
 - An unknown column of the orders is reported at its first filled line, by its position if it has no
   name. No two columns can share a name, even if they're ignored.
 - Names of customers and stacks are compared without regard to case. Two stacks can't share a name.

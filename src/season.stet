@@ -185,8 +185,9 @@ fn read_rows<T: csv.Csv + Owned>(
   optional_columns: [Str] = [],
 ) -> List<(Int, T)> {
   var rows = List<(Int, T)>()
+  strict = csv.repair(text, ',', csv.Leniency { trim_around_quotes: true })
   {
-    var reader = csv.named_reader(text, ',')
+    var reader = csv.named_reader(strict, ',')
     reader.rename_columns(name => name.trim())
 
     // Decoding would miss this in a file with no rows, such as the wrong file.
