@@ -786,3 +786,46 @@ test "spaces beside a quoted cell are ignored" with scenarios {
     expect run_command(all_files) == CommandResult { stdout }
   })
 }
+
+test "a spreadsheet's blank rows are skipped" with scenarios {
+  weather_file = "{samples.weather_header}2026-06-01,{june}\n,,,\n2026-06-02,{june}\n"
+  stacks_file = "{samples.stacks_header}{dry_stack}\n,,,,,\n  \n"
+  order_rows = """
+    Mari,2026-06-01,birch,6000,loose,20.0,
+    ,,,,,,
+     , ,
+    Jaan,2026-06-02,birch,5000,stacked,20.0,
+    ,,,,,,
+    """
+  with_files(weather_file, stacks_file, samples.orders_header + order_rows, () => {
+    stdout = """
+      Orders that differ from 2026-06-01 to 2026-06-02: 1 of 2
+
+      Jaan
+        Ordered 2026-06-02, 5000 l of stacked birch at up to 20.0%: dates and stacks differ
+          old: refused
+          new: promised 2026-06-02, delivered 2026-06-02, from B1 (5000 l)
+
+      No wood is left to sell.
+
+      """
+    expect run_command(all_files) == CommandResult { stdout }
+  })
+}
+
+test "a partly blank row is bad input, and a blank one counts toward its line" with scenarios {
+  order_rows = """
+    Mari,2026-06-01,birch,6000,loose,20.0,
+    ,,,,,,
+    ,2026-06-02,birch,5000,stacked,20.0,
+    """
+  with_files(
+    two_days,
+    samples.stacks_header + dry_stack,
+    samples.orders_header + order_rows,
+    () => {
+      stderr = "firewood: the orders file: line 4: customer: can't be blank\n"
+      expect run_command(all_files) == CommandResult { exit_code: 2, stderr }
+    },
+  )
+}
