@@ -7,7 +7,14 @@ fn read(weather: Str = two_days, stacks: Str = "", orders: Str = "") -> Season {
 }
 
 fn problem(weather: Str = two_days, stacks: Str = "", orders: Str = "") -> Text {
-  _ = read(weather, stacks, orders) catch bad { return "{bad.input}: {bad.message}" }
+  problem_with(weather_header + weather, stacks_header + stacks, orders_header + orders)
+}
+
+fn problem_with(weather_file: Str, stacks_file: Str, orders_file: Str) -> Text {
+  _ = Season.read(weather_file, stacks_file, orders_file) catch bad {
+    return "{bad.input}: {bad.message}"
+  }
+
   "none"
 }
 
@@ -192,4 +199,47 @@ test "whatever its name and place, a filled column of the orders is read or refu
   }
 
   expect (season != read(orders: "{order}\n{order}")) == matters
+}
+
+table Filler | text: Str {
+  comma      | ","
+  space      | " "
+  tab        | "\t"
+}
+
+type BlankRow = List<Filler>
+
+// A file with these blank rows after its header, and after each of its other rows.
+fn with_blanks(header: Str, rows: [Str; 2], blanks: [List<BlankRow>; 3], ending: Str) -> Text {
+  var file = ""
+  for at, row in [header.trim_end(), rows[0], rows[1]] {
+    file.add("{row}{ending}")
+    for blank in blanks[at] {
+      file.add("{blank.map(filler => filler.text).join("")}{ending}")
+    }
+  }
+
+  file
+}
+
+test "blank rows anywhere below a header change nothing but the line numbers" (
+  blanks: [List<BlankRow>; 3],
+) {
+  ending = each("\n", "\r\n")
+  days = ["2026-05-01,11.5,65,1.7", "2026-05-02,-3,100,0"]
+  built = ["A,birch,2026-05-01,1,45,", "B,alder,2026-05-02,1,45,"]
+
+  // This name's second line isn't a row.
+  name = "Mari \"M\"\n, ,\nTamm"
+  order = "\"{name.replace("\"", "\"\"")}\",2026-05-01,birch,1,loose,20,"
+
+  weather = with_blanks(weather_header, days, blanks, ending)
+  stacks = with_blanks(stacks_header, built, blanks, ending)
+  orders = with_blanks(orders_header, [order, order], blanks, ending)
+  season = Season.read(weather, stacks, orders)
+  expect season == read(days.join("\n"), built.join("\n"), "{order}\n{order}")
+  expect season.orders.map(row => row.customer) == [name, name]
+
+  message = problem_with(weather, stacks, "{orders},,,1,,,")
+  expect message == "orders: line {orders.count("\n") + 1}: customer: can't be blank"
 }
