@@ -68,6 +68,7 @@
 - A day's journal entries for orders are in the order placed. A failed try that changes nothing gets none.
 - Spaces around a cell or a column's name are ignored, even outside its quotes, and a tab counts as a
   space. Any other stray quote, or text after a closing one, is bad input.
+- A row with quotes in it, such as `"",""`, or with only a `#` column filled, isn't skipped as blank.
 - An unknown column of the orders is reported at its first filled line, by its position if it has no
   name. No two columns can share a name, even if they're ignored.
 - Names of customers and stacks are compared without regard to case. Two stacks can't share a name.

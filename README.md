@@ -46,6 +46,9 @@ Spell the columns' names just as above. In the orders, any other column with any
 is bad input, even one with no name. To keep a column of your own there, begin its name with `#`, as in
 `#phone`, and it's ignored. Extra columns in the weather and the stacks are always ignored.
 
+Spaces around a cell are ignored, whether or not it's quoted. Below the header, a row that has only
+commas and spaces is skipped, though it counts in the line numbers of messages.
+
 ## Waiting and cancelling
 An order with `wait_until` that the new book can't promise goes on the waiting list, holding no wood.
 It's tried again each day, up to and including that date. The list is tried in the order placed, after

@@ -185,7 +185,7 @@ fn read_rows<T: csv.Csv + Owned>(
   optional_columns: [Str] = [],
 ) -> List<(Int, T)> {
   var rows = List<(Int, T)>()
-  strict = csv.repair(text, ',', csv.Leniency { trim_around_quotes: true })
+  strict = without_blank_rows(csv.repair(text, ',', csv.Leniency { trim_around_quotes: true }))
   {
     var reader = csv.named_reader(strict, ',')
     reader.rename_columns(name => name.trim())
@@ -219,6 +219,21 @@ fn read_rows<T: csv.Csv + Owned>(
 }
 
 const spaces = ascii_set(" \t")
+const commas_and_spaces = ascii_set(", \t")
+
+// Empties each row below the header that has only commas and spaces. The reader would refuse one of
+// the wrong width, but it skips an empty line, and still counts it.
+fn without_blank_rows(text: Str) -> Text {
+  var lines = List<Str>(), is_below_header = false, is_in_quotes = false
+  for line in text.split('\n') {
+    is_blank = line.trim_suffix("\r").trim_chars(commas_and_spaces).is_empty()
+    lines.push(if is_blank and is_below_header and not is_in_quotes { "" } else { line })
+    if not line.is_blank() { is_below_header = true }
+    if line.count("\"") % 2 == 1 { is_in_quotes = not is_in_quotes }
+  }
+
+  lines.join("\n")
+}
 
 // Describes the first column that's filled in this row, and is neither known nor marked with a #.
 fn unknown_column(names: [Text], row: [Text], known: [Text]) -> Text? {

@@ -147,6 +147,13 @@ test "any other stray quote, or text after a closing one, is refused" {
   expect problem(orders: "{name},2026-05-01,birch,1,loose,20,") == "orders: line 2: {message}"
 }
 
+test "a blank row isn't skipped above the header, or if it has quotes" {
+  expect problem_with(",,,\n{weather_header}{two_days}", stacks_header, orders_header)
+    == "weather: line 1: there's no column named date"
+  expect problem(orders: each(`"",,,,,,`, `" ",",",,,,,`))
+    == "orders: line 2: customer: can't be blank"
+}
+
 test "a damaged file is read or refused, and doesn't panic" (position: u8, byte: u8) {
   var row = copy "\"Mari\",2026-05-01,birch,1000,loose,20.5,2026-10-01\n".bytes
   row[Int(position) % row.size] = byte
