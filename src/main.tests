@@ -723,11 +723,60 @@ test "a book whose wood is too wet on the day of a pickup keeps the order as it 
           old: promised 2026-06-04, delivered 2026-06-02, from Shed (1000 l)
           new: promised 2026-06-04, delivered 2026-06-04, from Open (1000 l)
 
+      Pickups turned away:
+        Mari, 1500 l of loose birch at up to 20.0%: came 2026-06-02, too wet in the old book
+        Jaan, 1000 l of stacked birch at up to 29.5%: came 2026-06-02, too wet in the new book
+
       Left to sell:
         Open: 4000 l of birch stacked, or 6000 l loose
 
       """
     expect run_command("--journal {all_files}") == CommandResult { stdout }
+  })
+}
+
+test "pickups that are turned away are listed in the order placed, whatever happens later"
+    with scenarios {
+  stack_rows = """
+    Green,birch,2026-06-01,6000,30,
+    G2,birch,2026-06-01,2000,30,
+    Shed,birch,2026-06-01,2000,18,2026-06-01
+    """
+  order_rows = """
+    Mari,2026-06-01,birch,2000,stacked,20.0,2026-09-01,,,2026-06-04
+    Jaan,2026-06-01,birch,2000,stacked,20.0,,,,2026-06-03
+    Liis,2026-06-02,birch,5000,stacked,20.0,2026-09-01,,2026-06-05,2026-06-03
+    Saun,2026-06-02,birch,8000,stacked,20.0,,2026-06-30,,2026-06-04
+    """
+  columns = "wait_until,cancelled,pickup"
+  in_june([june, june, june, june, june], stack_rows, columns, order_rows, () => {
+    stdout = """
+      Orders that differ from 2026-06-01 to 2026-06-05: 2 of 4
+
+      Jaan
+        Ordered 2026-06-01, 2000 l of stacked birch at up to 20.0%: dates and stacks differ
+          old: promised 2026-08-12, expected 2026-08-12, from Green (2000 l)
+          new: promised 2026-06-01, delivered 2026-06-01, from Shed (2000 l)
+
+      Liis
+        Ordered 2026-06-02, 5000 l of stacked birch at up to 20.0%: dates differ
+          old: refused
+          new: promised 2026-09-01, cancelled 2026-06-05
+
+      Pickups turned away:
+        Mari, 2000 l of stacked birch at up to 20.0%: came 2026-06-04, too wet in both books
+        Jaan, 2000 l of stacked birch at up to 20.0%: came 2026-06-03, too wet in the old book
+        Liis, 5000 l of stacked birch at up to 20.0%: came 2026-06-03, too wet in the new book
+
+      Still on the waiting list:
+        Saun, 8000 l of stacked birch at up to 20.0%: ordered 2026-06-02, waits until 2026-06-30
+
+      Left to sell:
+        Green: 4000 l of birch stacked, or 6000 l loose
+        G2: 2000 l of birch stacked, or 3000 l loose
+
+      """
+    expect run_command(all_files) == CommandResult { stdout }
   })
 }
 
