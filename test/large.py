@@ -65,6 +65,7 @@ command = [os.environ["PROGRAM"], "--journal", "weather.csv", "stacks.csv", "ord
 output = subprocess.run(command, check=True, stdout=subprocess.PIPE, text=True, timeout=600).stdout
 journal, summary, *entries, unreserved = output.split("\n\n")
 still_waiting = entries.pop() if is_waiting else ""
+turned_away = entries.pop() if entries[-1].startswith("Pickups turned away:") else ""
 print(summary)
 
 
@@ -137,8 +138,9 @@ for name, stack in stacks.items():
 history = {customer: [] for customer in orders}
 for today, customer, *books in re.findall(r"^(\S+) (C\d+), .*\n +old: (.*)\n +new: (.*)", journal, re.MULTILINE):
     history[customer].append((today, books))
+too_wet = set(), set()
 for book in 0, 1:
-    early = too_wet = 0
+    early = 0
     for customer, order in orders.items():
         pickup, limit = order.get("pickup", ""), 10 * int(order["max_moisture_percent"])
         on_pickup = ""
@@ -152,8 +154,19 @@ for book in 0, 1:
             is_dry = all(readings[name, pickup] <= limit for name in lots_of(on_pickup))
             assert ("delivered" in on_pickup) == is_dry, on_pickup
             early += is_dry and pickup < re.match(r"promised (\S+),", on_pickup)[1]
-            too_wet += not is_dry
-    assert (early > 0 and too_wet > 0) == has_pickups
+            if not is_dry:
+                too_wet[book].add(customer)
+    assert (early > 0 and len(too_wet[book]) > 0) == has_pickups
+
+# Each pickup that found wet wood is listed once, in the order placed, and no other is.
+WHERE = {(True, False): "the old book", (False, True): "the new book", (True, True): "both books"}
+expected = []
+for customer, order in sorted(orders.items(), key=lambda item: item[1]["placed"]):
+    if where := WHERE.get((customer in too_wet[0], customer in too_wet[1])):
+        line = "  {customer}, {liters} l of {measure} {species} at up to {max_moisture_percent}.0%: came {pickup}"
+        expected.append(f"{line.format(**order)}, too wet in {where}")
+lines = turned_away.splitlines()[1:]
+assert lines == expected, f"{len(lines)} pickups are listed, and {len(expected)} were turned away"
 
 # Each order is whole, and went out dry. Every liter is sold, promised or left to sell.
 for customer, (_, new) in ended.items():
