@@ -1,11 +1,7 @@
 # Notes
 
 ## Open questions
-- **May a customer pick up wood that's still too wet?** The ticket for pickups says that each book sends
-  out the wood that it holds, and doesn't mention moisture. SPEC.md says that wood is released only when
-  it meets the order's limit (rule 2), so that's kept: if any of the order's wood is too wet that day,
-  none goes out, and the order stays open. Nothing is printed about it. If customers do take wet wood,
-  the books will still hold it, and the owner would have to make an exception to rule 2.
+None.
 
 ## Rules that must always hold
 1. No stack is promised for more whole liters than it holds.
@@ -25,6 +21,7 @@
 11. A pickup takes only the wood that's set aside for that order, and nobody else's.
 12. Pickups change nothing that's printed for a season that has none.
 13. Every filled column of the orders is read or refused, unless its name begins with `#`.
+14. Every pickup that's turned away for wet wood is listed once, and no other is.
 
 ## Other rules
 - The season is the days in the weather file. A stack or an order dated outside it is an error, though

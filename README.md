@@ -70,8 +70,15 @@ day's other deliveries. The date first promised stays as it was, and the pickup 
     promised 2026-09-01, delivered 2026-07-14, from B1 (4000 l)
 
 **Wood that's too wet isn't released, even for a pickup.** If any of the order's wood is above its limit
-that day, that book keeps the whole order open, and prints nothing about the pickup. Nor does anything
-change in a book that holds no wood for the order. A pickup isn't kept for a later day.
+that day, that book keeps the whole order open. Nothing changes in a book that holds no wood for the
+order, and a pickup isn't kept for a later day.
+
+Each order that a book still holds wood for at the end of its pickup day is listed, in the order placed,
+whatever becomes of it later. The list comes after the orders that differ and before the waiting list,
+and is left out if it's empty. A line may also end `in the old book` or `in the new book`.
+
+    Pickups turned away:
+      Mari, 2000 l of stacked birch at up to 20.0%: came 2026-06-04, too wet in both books
 
 ## How far to trust the drying model
 Every moisture and date comes from the old module's model, so check the wood before it goes out.
@@ -134,6 +141,8 @@ Of the comparison:
   whole for generated outcomes, and a year of 1,000 orders is checked against its own journal.
 - The old module's promises, cancellations, deliveries and pickups, and the replay's record of them.
   Generated seasons are compared with a plain model, for every order on every day.
+- That each pickup that's turned away for wet wood is listed once, and no other is. The list is compared
+  with the drying model in generated seasons, and in the year of 1,000 orders.
 - That a season with no pickups prints as it did before there were any.
 - The drying model and its glue. Readings and forecasts are compared exactly with a second statement of
   the model, src/drying_model.tests, and with a few figures worked by hand. That shows when the model

@@ -15,6 +15,20 @@ pub type Wait = until(Date) | left(Date)
 // refused even if the new book put it on the waiting list.
 pub data Outcome { legacy: Booking?, current: Booking?, wait: Wait? = none }
 
+pub type Books = legacy | current | both
+
+// The books that still hold wood for the order, if either does.
+pub fn Outcome.books_holding_wood(self) -> Books? {
+  match (holds_wood(@legacy), holds_wood(@current)) {
+    (true, true) => :both
+    (true, false) => :legacy
+    (false, true) => :current
+    (false, false) => none
+  }
+}
+
+fn holds_wood(booking: Booking?) -> Bool { booking?.delivery is some(:expected(_) | :undated) }
+
 // Whether the customer would notice which book took the order, as NOTES.md words it.
 pub spec fn differs(outcome: Outcome) -> Bool {
   has_other_dates(outcome) or has_other_stacks(outcome)

@@ -26,8 +26,8 @@ fn compare(options: Options) -> Text {
   )
   played = replay.play(given)
   journal = if options.journal { "{report.journal(given, played)}\n" } else { "" }
-  waiting = report.waiting_list(given, played)
-  "{journal}{report.differences(given, played)}\n{waiting}{report.unreserved(given, played)}"
+  lists = report.turned_away(given, played) + report.waiting_list(given, played)
+  "{journal}{report.differences(given, played)}\n{lists}{report.unreserved(given, played)}"
 }
 
 fn report_error(exit_code: u8, message: Str) -> u8 {

@@ -3,7 +3,7 @@
 import time { Date }
 import ./allocation { same_wood }
 import ./book { Book, Lot, keeps_order }
-import ./booking { Booking, Outcome, Wait }
+import ./booking { Booking, Books, Outcome, Wait }
 import ./ledger {
   Ledger, date_of, fills, first_day, has_nothing_due, is_dry, is_report_of, is_same_day,
   jumps_nobody, taken, was_answered,
@@ -24,6 +24,9 @@ pub data Replay {
   // The new book's free wood in each stack when the season ends.
   unreserved: List<Liters>,
 
+  // The orders whose wood was too wet for their pickup, and in which books.
+  turned_away: Map<OrderId, Books> = Map(),
+
   journal: List<(Date, Event)>,
 }
 
@@ -35,6 +38,7 @@ type Yards {
 
   // Where each order stood at the end of the last day that was played.
   outcomes: List<Outcome> = [],
+  turned_away: Map<OrderId, Books> = Map(),
   journal: List<(Date, Event)> = [],
 }
 
@@ -207,12 +211,14 @@ pub fn play(season: Season) -> Replay {
     yards.deliver_legacy(pickups)
     yards.ledger.send_due(pickups)
     yards.note_changes()
+    yards.note_turned_away(pickups)
     yards.legacy.advance(weather)
   }
 
   Replay {
     outcomes: yards.outcomes,
     unreserved: yards.ledger.book.stacks.map(stack => stack.free),
+    turned_away: yards.turned_away,
     journal: yards.journal,
   }
 }
@@ -515,4 +521,11 @@ fn Yards.note_changes(edit self) {
   }
 
   @outcomes = outcomes
+}
+
+// Both books have sent out each of today's pickups that's dry, so any wood that's left is too wet.
+fn Yards.note_turned_away(edit self, pickups: [OrderId]) {
+  for order in pickups {
+    if @outcomes[order].books_holding_wood() is some(books) { @turned_away[order] = books }
+  }
 }

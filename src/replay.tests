@@ -306,3 +306,28 @@ test "in any season, the new book lets a pickup go just when all of the order's 
     if is_dry { expect replay.outcomes[order].current == booking }
   }
 }
+
+// Whether a booking had wood set aside on this morning that the drying model says was too wet.
+fn is_too_wet(season: Season, booking: Booking?, row: OrderRow, morning: Date) -> Bool {
+  booked = booking else return false
+  if booked.delivery is :made(date) and date < morning { return false }
+  limit = row.max_moisture_percent.units
+  booked.lots.any(lot => pile_on(season, lot.stack, morning).reading() > limit)
+}
+
+test "in any season, a pickup is turned away in just the books whose wood is too wet that day" (
+  some_season: SomeSeason,
+) {
+  set_time_limit(300s)  // Every run replays three months in Python.
+  season = SomeSeason { ..some_season, has_pickups: true }.read()
+  replay = play(season)
+  for order, row in season.orders {
+    books = replay.turned_away.get(order)
+    if row.pickup is some(pickup) and last_told(replay, order, pickup) is some(told) {
+      expect (books is some(:legacy | :both)) == is_too_wet(season, told.legacy, row, pickup)
+      expect (books is some(:current | :both)) == is_too_wet(season, told.current, row, pickup)
+    } else {
+      expect books is none
+    }
+  }
+}

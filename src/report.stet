@@ -89,6 +89,24 @@ fn difference(outcome: Outcome) -> Str? {
   }
 }
 
+// The pickups that found wet wood, in the order placed, and a blank line. It's empty if none did.
+pub fn turned_away(season: Season, played: Replay) -> Text {
+  var lines = ""
+  for order, row in season.orders {
+    books = match played.turned_away.get(order) {
+      some(:legacy) => "the old book"
+      some(:current) => "the new book"
+      some(:both) => "both books"
+      none => continue
+    }
+
+    came = row.pickup else panic("only a pickup is turned away")
+    lines.add("  {safe(row.customer)}, {describe_order(row)}: came {came}, too wet in {books}\n")
+  }
+
+  if lines.is_empty() { "" } else { "Pickups turned away:\n{lines}\n" }
+}
+
 // The orders that end the season on the waiting list, and a blank line. It's empty if none do.
 pub fn waiting_list(season: Season, played: Replay) -> Text {
   var lines = ""
