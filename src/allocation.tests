@@ -49,6 +49,39 @@ test "nobody is moved while free wood will do" {
   expect puzzle.shares(0) == [10, 0, 0]
 }
 
+test "what's taken from an order is split only if no stack has room, and then from the oldest on" {
+  (last, expected): (Liters, List<Liters>) =
+    each((5, [0, 0, 0, 5]), (4, [0, 1, 0, 4]), (3, [0, 1, 1, 3]))
+  var puzzle = Puzzle.new([5, 1, 1, last])
+  expect puzzle.order(5, [0, 1, 2, 3]) and puzzle.order(5, [0])
+  expect puzzle.shares(0) == expected
+}
+
+test "each order that's moved, and each of its stacks, gets the oldest with room in turn" {
+  var puzzle = Puzzle.new([4, 1, 3])
+  expect puzzle.order(3, [0, 1, 2]) and puzzle.order(1, [0, 1, 2]) and puzzle.order(4, [0])
+  expect [puzzle.shares(0), puzzle.shares(1)] == [[0, 0, 3], [0, 1, 0]]
+
+  puzzle = Puzzle.new([3, 1, 1, 3])
+  expect puzzle.order(4, [0, 1, 2, 3]) and puzzle.order(4, [0, 1])
+  expect puzzle.shares(0) == [0, 0, 1, 3]
+}
+
+test "wood that's taken a part at a time, for two orders in a chain, is replaced from one stack" {
+  var puzzle = Puzzle.new([5, 5, 1, 5])
+  expect puzzle.order(5, [1, 2, 3]) and puzzle.order(1, [0, 1]) and puzzle.order(4, [0, 1])
+  expect puzzle.order(5, [0])
+  expect puzzle.shares(0) == [0, 0, 0, 5]
+}
+
+test "an order isn't split when some of its new wood is needed too" {
+  var puzzle = Puzzle.new([6, 5, 1, 5, 5])
+  expect puzzle.order(5, [1, 3, 4]) and puzzle.order(1, [2, 3])
+  expect puzzle.order(5, [0, 1]) and puzzle.order(1, [0, 2])
+  expect puzzle.order(6, [0])
+  expect puzzle.shares(0) == [0, 0, 0, 0, 5]
+}
+
 type Few = Int where 1 <= it <= 6
 data Want { liters: Few, suitable: [Bool; 4] }
 

@@ -1,7 +1,7 @@
 // These tests run the real main, and the real Python module, on a simulated machine.
 import server/scenarios { CommandResult, run_command, start_command }
 import ./old_yard { Legacy }
-import ./samples { april, august, july, june, may, wet }
+import ./samples { april, august, july, june, may, september, wet }
 
 const downpour = "10,100,40"
 const all_files = "weather stacks orders"
@@ -877,4 +877,94 @@ test "a partly blank row is bad input, and a blank one counts toward its line" w
       expect run_command(all_files) == CommandResult { exit_code: 2, stderr }
     },
   )
+}
+
+test "a moved order gets the one stack that has room for it, and is on time" with scenarios {
+  months = [april, may, "12,93,10", july, august, september, "6,86,2.2"]
+  stack_rows = """
+    Rest,birch,2026-04-01,1000,50,
+    Open,birch,2026-04-01,5000,45,
+    Shed,birch,2026-04-01,5000,18,2026-04-01
+    """
+  order_rows = """
+    Mari,2026-04-01,birch,5000,stacked,20.0,2026-07-15
+    Jaan,2026-04-02,birch,5000,stacked,20.0,2026-09-15
+    Kadri,2026-06-10,birch,1000,stacked,20.0,2026-09-15
+    """
+  stacks_file = samples.stacks_header + stack_rows
+  orders_file = samples.orders_header + order_rows
+  with_files(samples.weather_by_month(months), stacks_file, orders_file, () => {
+    stdout = """
+      Orders that differ from 2026-04-01 to 2026-10-31: 2 of 3
+
+      Mari
+        Ordered 2026-04-01, 5000 l of stacked birch at up to 20.0%: dates and stacks differ
+          old: promised 2026-07-15, delivered 2026-09-12, from Open (5000 l)
+          new: promised 2026-07-15, delivered 2026-07-15, from Shed (5000 l)
+
+      Jaan
+        Ordered 2026-04-02, 5000 l of stacked birch at up to 20.0%: stacks differ
+          old: promised 2026-09-15, delivered 2026-09-15, from Shed (5000 l)
+          new: promised 2026-09-15, delivered 2026-09-15, from Open (5000 l)
+
+      No wood is left to sell.
+
+      """
+    expect run_command(all_files) == CommandResult { stdout }
+  })
+}
+
+test "a moved order keeps what wasn't taken, and gets the rest from one stack" with scenarios {
+  weather_file =
+    samples.weather_header + "2026-06-01,12.0,100,40\n2026-06-02,{june}\n2026-06-03,{june}\n"
+  stack_rows = """
+    Rest,birch,2026-06-01,1000,30,
+    Open,birch,2026-06-01,4000,19.9,
+    Shed,birch,2026-06-01,6000,18,2026-06-01
+    """
+  order_rows = """
+    Mari,2026-06-01,birch,4000,stacked,20.0,2026-06-03
+    Jaan,2026-06-01,birch,6000,stacked,20.0,2026-09-01
+    """
+  stacks_file = samples.stacks_header + stack_rows
+  with_files(weather_file, stacks_file, samples.orders_header + order_rows, () => {
+    stdout = """
+      2026-06-01 Rest is built: 1000 l of birch at 30.0%
+      2026-06-01 Open is built: 4000 l of birch at 19.9%
+      2026-06-01 Shed is built: 6000 l of birch at 18.0%
+      2026-06-01 Shed is moved under cover
+      2026-06-01 Mari, 4000 l of stacked birch at up to 20.0%
+          old: promised 2026-06-03, expected 2026-06-03, from Open (4000 l)
+          new: promised 2026-06-03, expected 2026-06-03, from Open (4000 l)
+      2026-06-01 Jaan, 6000 l of stacked birch at up to 20.0%
+          old: promised 2026-09-01, expected 2026-09-01, from Shed (6000 l)
+          new: promised 2026-09-01, expected 2026-09-01, from Shed (6000 l)
+      2026-06-02 Mari, 4000 l of stacked birch at up to 20.0%
+          old: promised 2026-06-03, expected 2026-06-03, from Open (4000 l)
+          new: promised 2026-06-03, expected 2026-06-03, from Shed (4000 l)
+      2026-06-02 Jaan, 6000 l of stacked birch at up to 20.0%
+          old: promised 2026-09-01, expected 2026-09-01, from Shed (6000 l)
+          new: promised 2026-09-01, expected 2026-09-01, from Open (4000 l) and Shed (2000 l)
+      2026-06-03 Mari, 4000 l of stacked birch at up to 20.0%
+          old: promised 2026-06-03, waiting with no date, from Open (4000 l)
+          new: promised 2026-06-03, delivered 2026-06-03, from Shed (4000 l)
+
+      Orders that differ from 2026-06-01 to 2026-06-03: 2 of 2
+
+      Mari
+        Ordered 2026-06-01, 4000 l of stacked birch at up to 20.0%: dates and stacks differ
+          old: promised 2026-06-03, waiting with no date, from Open (4000 l)
+          new: promised 2026-06-03, delivered 2026-06-03, from Shed (4000 l)
+
+      Jaan
+        Ordered 2026-06-01, 6000 l of stacked birch at up to 20.0%: stacks differ
+          old: promised 2026-09-01, expected 2026-09-01, from Shed (6000 l)
+          new: promised 2026-09-01, expected 2026-09-01, from Open (4000 l) and Shed (2000 l)
+
+      Left to sell:
+        Rest: 1000 l of birch stacked, or 1500 l loose
+
+      """
+    expect run_command("--journal {all_files}") == CommandResult { stdout }
+  })
 }
