@@ -117,3 +117,38 @@ test "an order is served whenever there's any way to serve everyone" (
     if is_served { served.push(want) }
   }
 }
+
+// Orders take the oldest stacks that suit them, so a run of neighbors makes for long chains of
+// moves.
+type Position = Int where 0 <= it <= 5
+data Run { liters: Few, first: Position, more: Position }
+
+test "however an order is moved, it gets the oldest stack with room for what was taken" (
+  sizes: [Few; 7],
+  runs: [Run; 12],
+) {
+  var puzzle = Puzzle.new(sizes.map(size => 2 * size - 1))
+  all = [0, 1, 2, 3, 4, 5, 6]
+  for run in runs.sorted_by(run => -run.first) {
+    before = copy puzzle
+    if not puzzle.order(run.liters, all.filter(at => run.first <= at <= run.first + run.more)) {
+      continue
+    }
+
+    for order, promise in before.promises {
+      change = all.map(at => puzzle.shares(order)[at] - before.shares(order)[at])
+      taken = change.filter(liters => liters < 0).map(liters => -liters)
+      new_stacks = all.filter(at => change[at] > 0)
+      suitable = all.filter(at => puzzle.outlook.suits(at, promise))
+      if taken is [liters] {
+        room = all.map(at => puzzle.stacks[at].free + max(change[at], 0))
+        if suitable.first_where(at => room[at] >= liters) is some(oldest) {
+          expect new_stacks == [oldest]
+        }
+      } else if new_stacks.size > taken.size {
+        // One of its shares was split, so no stack can have had room for the largest.
+        expect suitable.all(at => taken.any(liters => liters > puzzle.stacks[at].free))
+      }
+    }
+  }
+}
