@@ -182,8 +182,8 @@ fn can_move_to(stack: StackId, promise: Promise, outlook: Outlook) -> Bool {
   outlook.suits(stack, promise)
 }
 
-// Finds some wood for the order by moving as few others as it can. Of the stacks that need no move,
-// it prefers one that has all that's missing, and then the oldest.
+// Finds some wood for the order by moving as few others as it can. For the order, and for each one
+// that it moves, it prefers a stack with free room for all that's needed, and then the oldest.
 fn find_chain(
   stacks: [Stack],
   usable: [StackId],
@@ -242,15 +242,18 @@ fn find_chain(
       reached = unreached.filter(to => can_move_to(to, theirs, outlook))
       if reached.is_empty() { continue }
       unreached.retain(to => not reached.has(to))
+      taken = min(chain.liters, liters)
+      with_room = reached.first_where(to => stacks[to].free >= taken)
       for to in reached {
         invariant every queued in queue {
           outlook.suits(queued.stack, promise)
             and every move in queued.moves { is_fair(move, promises, outlook, order, promise.rank) }
         }
 
+        if with_room is some(oldest) and to != oldest { continue }
         var moves = copy chain.moves
         moves.insert(0, Move { order: other, from, to })
-        queue.push(Chain { moves, stack: chain.stack, liters: min(chain.liters, liters) })
+        queue.push(Chain { moves, stack: chain.stack, liters: taken })
       }
     }
   }
