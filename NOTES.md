@@ -1,7 +1,10 @@
 # Notes
 
 ## Open questions
-None.
+- **Should wood that's taken from two of an order's stacks be replaced as one amount?** The rule speaks of
+  "what a move takes from an order's stack", so each stack's share is replaced by itself, as is what each
+  older order takes. An order that loses 1,000 l in one stack and 3,000 l in another may get them from two
+  stacks, though a newer one has room for all 4,000 l. Rule 15 could be read as ruling that out.
 
 ## Rules that must always hold
 1. No stack is promised for more whole liters than it holds.
@@ -22,6 +25,8 @@ None.
 12. Pickups change nothing that's printed for a season that has none.
 13. Every filled column of the orders is read or refused, unless its name begins with `#`.
 14. Every pickup that's turned away for wet wood is listed once, and no other is.
+15. Wood that a move takes is never replaced from several stacks while one suitable stack has free room
+    for all of it.
 
 ## Other rules
 - The season is the days in the weather file. A stack or an order dated outside it is an error, though
@@ -51,6 +56,8 @@ None.
 - A pickup is for its own day only. It changes nothing in a book that holds no wood for the order then.
 - Among suitable stacks, an order takes the oldest that has room for all that it needs, or else is
   split from the oldest on. Newer orders are moved only when free wood won't do.
+- What a move takes from an order's stack is replaced from the oldest suitable stack with free room for
+  all of it, and is split only if there's none. The order keeps whatever wasn't taken.
 - Open orders are reviewed oldest first. A delayed one comes forward again when it can. One that no
   day suits waits with no date. Its wood stays set aside unless it's cancelled, but an older order may
   swap that for any other of the same species.

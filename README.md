@@ -133,6 +133,8 @@ Of the comparison:
 - That a delayed order gets the earliest day that's possible without moving an older one, is left with
   no date only if there's none, and that the search ends. Generated yards are compared with a
   brute-force answer.
+- That what a move takes from an order's stack is replaced from the oldest suitable stack with room for
+  all of it. Generated yards, with chains of moves, are compared before and after.
 - That the waiting list is tried every day, and that cancelled wood goes to a delayed order first.
 - That wood which is still waiting with no date is of the order's species.
 - Turning the files' text into rows. That the rows are then sorted, and fall on the season's days, is

@@ -106,12 +106,14 @@ pub fn allocate(
 
   give_back_unsuitable(edit stacks, outlook, order, promise)
   var missing: Liters = promise.liters - stacks.sum(stack => stack.held_for(order))
+  var replacements = List<Replacement>()
   while missing > 0 {
     invariant held(stacks, order) + missing == promise.liters
     invariant is_backed(stacks, outlook, order, promise)
     invariant harms_no_other(old stacks, stacks, promises, outlook, order)
     invariant same_wood(old stacks, stacks)
       and moves_only_newer(old stacks, stacks, promises, order, promise.rank)
+    invariant are_for_newer(replacements, promises, order, promise.rank)
 
     chain = find_chain(stacks, usable, promises, outlook, order, promise, missing)
     for move in chain.moves {
@@ -120,11 +122,29 @@ pub fn allocate(
       invariant harms_no_other(old stacks, stacks, promises, outlook, order)
       invariant same_wood(old stacks, stacks)
         and moves_only_newer(old stacks, stacks, promises, order, promise.rank)
+      invariant are_for_newer(replacements, promises, order, promise.rank)
 
       apply(edit stacks, move, chain.liters)
+      record(edit replacements, move, chain.liters, stacks.size)
     }
 
     missing -= hold(edit stacks, chain.stack, order, min(chain.liters, missing))
+  }
+
+  // Several chains may each have taken a part of an order's wood, and found room for just that
+  // part. This ends, since a replacement is only gathered into one stack, or moved whole to an
+  // older one.
+  while find_misplaced(replacements, stacks, promises, outlook) is some((at, move)) {
+    invariant held(stacks, order) == promise.liters
+    invariant is_backed(stacks, outlook, order, promise)
+    invariant harms_no_other(old stacks, stacks, promises, outlook, order)
+    invariant same_wood(old stacks, stacks)
+      and moves_only_newer(old stacks, stacks, promises, order, promise.rank)
+    invariant are_for_newer(replacements, promises, order, promise.rank)
+
+    liters = replacements[at].shares[move.from]
+    apply(edit stacks, move, liters)
+    replacements[at].shift(move, liters)
   }
 
   stacks
@@ -259,6 +279,81 @@ fn find_chain(
   }
 
   fail Shortage { unreached }
+}
+
+// What an order has in each stack, in place of the wood that was taken from it in one.
+data Replacement { order: OrderId, taken_from: StackId, shares: List<Liters> }
+
+spec fn are_for_newer(
+  replacements: [Replacement],
+  promises: Promises,
+  order: OrderId,
+  rank: Int,
+) -> Bool {
+  every replacement in replacements {
+    replacement.order != order
+      and promises.get(replacement.order) is some(promise)
+      and promise.rank > rank
+  }
+}
+
+fn Replacement.shift(edit self, move: Move, liters: Liters) {
+  @shares[move.from] -= liters
+  @shares[move.to] += liters
+}
+
+fn record(edit replacements: List<Replacement>, move: Move, liters: Liters, stack_count: Size) {
+  claim every replacement in replacements {
+    replacement.order == move.order
+      or any was in old replacements { was.order == replacement.order }
+  }
+
+  // Wood that's moved again still replaces what was first taken.
+  var rest = liters
+  for edit replacement in replacements {
+    if replacement.order != move.order { continue }
+    again = min(replacement.shares[move.from], rest)
+    replacement.shift(move, again)
+    rest -= again
+  }
+
+  if rest == 0 { return }
+  if replacements.find_where(had => had.order == move.order and had.taken_from == move.from)
+      is some(at) {
+    replacements[at].shares[move.to] += rest
+  } else {
+    shares = List<Liters>.filled_by(stack_count, at => if at == move.to { rest } else { 0 })
+    replacements.push(Replacement { order: move.order, taken_from: move.from, shares })
+  }
+}
+
+// A replacement belongs in the oldest suitable stack that has room for all of it. Finds one with a
+// share somewhere else, and the move that would mend that.
+fn find_misplaced(
+  replacements: [Replacement],
+  stacks: [Stack],
+  promises: Promises,
+  outlook: Outlook,
+) -> (Size, Move)? {
+  claim if result is some((at, move)) {
+    replacements.get(at)?.order == move.order
+      and promises.get(move.order) is some(promise)
+      and (promise.day is none or outlook.suits(move.to, promise))
+  }
+
+  all = List<StackId>.filled_by(stacks.size, stack => stack)
+  for at, replacement in replacements {
+    Replacement { order, shares, .. } = replacement
+    liters = shares.sum()
+    to = all.first_where(stack => {
+      stacks[stack].free + shares[stack] >= liters and can_move_to(stack, promises[order], outlook)
+    }) else continue
+
+    from = all.first_where(stack => stack != to and shares[stack] > 0) else continue
+    return (at, Move { order, from, to })
+  }
+
+  none
 }
 
 fn apply(edit stacks: List<Stack>, move: Move, liters: Liters) {

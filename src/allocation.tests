@@ -127,28 +127,31 @@ test "however an order is moved, it gets the oldest stack with room for what was
   sizes: [Few; 7],
   runs: [Run; 12],
 ) {
+  scale = each(1, 2, 3)  // Larger orders are often in several stacks before they're moved.
   var puzzle = Puzzle.new(sizes.map(size => 2 * size - 1))
   all = [0, 1, 2, 3, 4, 5, 6]
   for run in runs.sorted_by(run => -run.first) {
     before = copy puzzle
-    if not puzzle.order(run.liters, all.filter(at => run.first <= at <= run.first + run.more)) {
+    if not puzzle.order(
+      scale * run.liters,
+      all.filter(at => run.first <= at <= run.first + run.more),
+    ) {
       continue
     }
 
     for order, promise in before.promises {
       change = all.map(at => puzzle.shares(order)[at] - before.shares(order)[at])
       taken = change.filter(liters => liters < 0).map(liters => -liters)
+      most = taken.max() else continue
+
+      // Its new wood counts as room too, unless that may stand in for what it lost in another
+      // stack.
+      room =
+        all.map(at => puzzle.stacks[at].free + if taken.size == 1 { max(change[at], 0) } else { 0 })
+      oldest =
+        all.first_where(at => puzzle.outlook.suits(at, promise) and room[at] >= most) else continue
       new_stacks = all.filter(at => change[at] > 0)
-      suitable = all.filter(at => puzzle.outlook.suits(at, promise))
-      if taken is [liters] {
-        room = all.map(at => puzzle.stacks[at].free + max(change[at], 0))
-        if suitable.first_where(at => room[at] >= liters) is some(oldest) {
-          expect new_stacks == [oldest]
-        }
-      } else if new_stacks.size > taken.size {
-        // One of its shares was split, so no stack can have had room for the largest.
-        expect suitable.all(at => taken.any(liters => liters > puzzle.stacks[at].free))
-      }
+      expect new_stacks.size <= taken.size and new_stacks.all(at => at <= oldest)
     }
   }
 }
