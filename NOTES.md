@@ -54,19 +54,24 @@
 - Each book judges a pickup by the wood that it holds for the order after that day's review, even if the
   order has no date. It doesn't look for drier wood, so one book may send the order out and the other not.
 - A pickup is for its own day only. It changes nothing in a book that holds no wood for the order then.
-- Among suitable stacks, an order takes the oldest that has room for all that it needs, or else is
-  split from the oldest on. Newer orders are moved only when free wood won't do.
+- Moves take no account of pickups, and a pickup may take wood that would later have rescued another order.
+- Among suitable stacks, an order takes the oldest that has room for all that it needs. Failing that, a
+  split takes the oldest stacks until one has room for all the rest, so it may skip one. Newer orders are
+  moved only when free wood won't do.
 - What a move takes from an order's stack is replaced from the oldest suitable stack with free room for
   all of it, and is split only if there's none. The order keeps whatever wasn't taken.
+- A first promise never gets earlier, even if drier wood arrives.
 - Open orders are reviewed oldest first. A delayed one comes forward again when it can. One that no
   day suits waits with no date. Its wood stays set aside unless it's cancelled, but an older order may
   swap that for any other of the same species.
 - A delayed order may move a newer one to a stack that's forecast to be dry on the newer one's date.
   If rain then slows that stack, the newer order is late.
-- A promise that its own wood can still keep is never broken to help another, even an older one. Spare
-  dry wood isn't held back, so an order may take what would have rescued an older one from later rain.
+- Only an order's latest date is protected. While its own wood can keep that date, it's never pushed back
+  to help another, even if it's already late and its wood would keep an older order on time.
+- Spare dry wood isn't held back, so an order may take what would have rescued an older one from later rain.
 - An order differs if only one book accepts it, or in the date first promised, the date delivered (or
-  still expected when the season ends), or the set of stacks. Liters alone don't count.
+  still expected when the season ends), or the set of stacks. Liters alone don't count, and an order
+  that both books delay alike doesn't differ.
 - In that comparison, an order that was never promised counts as refused. A cancelled one has no stacks,
   and its cancellation stands in for its delivery.
 - A day's journal entries for orders are in the order placed. A failed try that changes nothing gets none.

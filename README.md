@@ -2,7 +2,8 @@
 
 A command for a yard that sells birch and alder before it's dry. It replays a season through the
 yard's older Python module and through a new order book, and lists the customers whose delivery
-dates or stacks differ. Both use the module's drying model.
+dates or stacks differ. Both use the module's drying model. An order that both delay alike doesn't
+differ, so only the journal shows that delay.
 
 | | The old module, legacy/yard.py | The new book, src/book.stet |
 |-|-|-|
@@ -10,6 +11,8 @@ dates or stacks differ. Both use the module's drying model.
 | Ten loose liters | seven stacked | six and two thirds |
 | After a wet month | waits for that stack | moves orders to drier stacks, or gives a new date |
 | An order that doesn't fit | is refused | goes on the waiting list, if it's willing to wait |
+
+In neither does a first promise get earlier, even if drier wood arrives.
 
 ## Running it
 Building needs Python 3.11 or later and a C compiler. Keep tmp/main.foreign beside the program.
@@ -113,15 +116,16 @@ stack's own species.
 - A loose order is rounded up to a whole stacked liter, and loose stock is rounded down.
 
 Each time that the book is given a new forecast:
-- An order's latest date isn't pushed back if its own wood can still keep it. But once it's been delayed,
-  an older order may take wood that would have brought it back to the date first promised.
+- An order's latest date isn't pushed back if its own wood can still keep it, even if it's already late
+  and that wood would keep an older order on time. But once it's been delayed, an older order may take
+  wood that would have brought it back to the date first promised.
 - An order with a date is on stacks that are forecast to be dry enough on that date.
 - An order keeps its stacks if it and all older orders are still on time with the wood that they have.
   An order's age counts from its first promise.
 
 That doesn't guarantee a date. Rain can still slow an order's stack, including one that it was moved to
 for an older order, and a later order may by then have taken the spare dry wood. Nor does it guarantee
-a pickup, since an order can be moved to wood that's still wet on that day.
+a pickup: moves take no account of pickups, so an order can be moved to wood that's still wet on that day.
 
 Of the comparison:
 - The Python module is given every day's weather, and every stack, roof and pickup, each on its own day.
@@ -130,9 +134,9 @@ Of the comparison:
   else. Each order that differs is on it once, under its own customer.
 
 ## What's only tested
-- That a delayed order gets the earliest day that's possible without moving an older one, is left with
-  no date only if there's none, and that the search ends. Generated yards are compared with a
-  brute-force answer.
+- That a delayed order gets the earliest day, from the one first promised, that's possible without moving
+  an older order or pushing back a newer one's latest date. Also that it's left with no date only if
+  there's none, and that the search ends. Generated yards are compared with a brute-force answer.
 - That what a move takes from an order's stack is replaced from the oldest suitable stack with room for
   all of it. Generated yards, with chains of moves, are compared before and after.
 - That the waiting list is tried every day, and that cancelled wood goes to a delayed order first.

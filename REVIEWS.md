@@ -46,7 +46,8 @@ and 1,000 orders, took 41 s.
 The cases below run from 2026-04-01 to 2026-10-31, in the module's normal weather. A "wet June" has
 12 degrees, 93% humidity and 10 mm each day. All wood is birch, and all limits are 20%.
 
-### Bugs, not yet fixed
+### Bugs
+The first two are fixed. In the third, it was the note that was wrong.
 1. **A column headed `Cancelled` or `Pickup` is dropped without a word.** B1 has 9,000 l at 18%, built
    and covered on April 1, and the orders are:
 
@@ -70,6 +71,8 @@ The cases below run from 2026-04-01 to 2026-10-31, in the module's normal weathe
    B to sell. A test in src/allocation.tests expects such a skip, so it may be the note that's wrong.
 
 ### For the owner to decide
+The owner has since settled these as they stand, except that the report now lists a pickup of wet wood.
+
 In the first three, Open (45%) and then Shed (18%, covered) each have 5,000 l on April 1. Each order is
 for 5,000 l stacked, and Mari's is placed a day before Jaan's.
 - **A pickup of wet wood leaves no trace,** which is the open question in NOTES.md. Mari orders for
@@ -101,7 +104,7 @@ Looked where the review above didn't. Its three bugs are still open, as the code
 The cases below have the same season, weather and "wet June" as above. Stacks are built on April 1 in
 the open, and orders are for 5,000 l of stacked birch at up to 20%, unless it says otherwise.
 
-### Bug, not yet fixed
+### Bug, since fixed
 1. **An order that's moved for an older one is split, though one stack has room for all of it.** That can
    make it late. June is wet, and the files are:
 
@@ -122,6 +125,7 @@ the open, and orders are for 5,000 l of stacked birch at up to 20%, unless it sa
    and is on time, and the delay is hers.
 
 ### For the owner to decide
+The owner has since settled these as they stand, and NOTES.md and README.md have the rules.
 - **An older customer can lose six weeks to save a newer one three days, next spring.** A (45%) and then
   B (30%) each have 5,000 l. Mari orders on April 1 and gets A. Jaan orders the next day, at up to 18%,
   and gets B. Both want August 1. A wet June spoils his date first, and he ends up expected on 2027-05-05.

@@ -149,7 +149,7 @@ pub fn Book.review(edit self, take outlook: Outlook) {
   claim identical(@outlook, old outlook) and same_wood(old @stacks, @stacks)
   claim keeps_terms(old @promises, @promises)
 
-  // A promise that its own wood can still keep is never broken to help another.
+  // An order's latest date is never pushed back to help another, if its own wood can still keep it.
   claim keeps_days(old @stacks, old @promises, @stacks, @promises, @outlook)
 
   // While the oldest orders are on time, no newer order's trouble costs them their wood.
