@@ -88,7 +88,7 @@ pub proof fn holding_frees_nothing(before: Stack, after: Stack, order: OrderId) 
 
   // Each count takes in every hold, and what's neither held nor sold is free.
   prove held_below(after, end) == after.holds.values().sum()
-  prove held_below(before, end) == before.holds.values().sum()
+  prove held_below(before, end) == before.holds.values().sum()  // And so it was before.
 }
 
 proof fn holds_no_less(before: Stack, after: Stack, end: Int) {
