@@ -149,7 +149,6 @@ Of the comparison:
   Generated seasons are compared with a plain model, for every order on every day.
 - That each pickup that's turned away for wet wood is listed once, and no other is. The list is compared
   with the drying model in generated seasons, and in the year of 1,000 orders.
-- That a season with no pickups prints as it did before there were any.
 - The drying model and its glue. Readings and forecasts are compared exactly with a second statement of
   the model, src/drying_model.tests, and with a few figures worked by hand. That shows when the model
   changes, but not that it's true of real wood.
