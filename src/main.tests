@@ -4,6 +4,7 @@ import ./old_yard { Legacy }
 import ./samples { april, august, july, june, may, september, wet }
 
 const downpour = "10,100,40"
+const cloudburst = "12.0,100,40"
 const all_files = "weather stacks orders"
 const stacks = "Open,birch,2026-04-01,5000,45,\nShed,birch,2026-04-01,5000,45,2026-05-01"
 const orders = """
@@ -21,12 +22,16 @@ fn with_season(july_weather: Str, order_rows: Str, scene: fn()) {
   )
 }
 
+fn june_weather(days: [Str]) -> Text {
+  var file = copy samples.weather_header
+  for at, weather in days { file.add("2026-06-0{at + 1},{weather}\n") }
+  file
+}
+
 // A season of a few days from June 1, whose orders have these optional columns.
 fn in_june(days: [Str], stack_rows: Str, columns: Str, order_rows: Str, scene: fn()) {
-  var weather_file = copy samples.weather_header
-  for at, weather in days { weather_file.add("2026-06-0{at + 1},{weather}\n") }
   orders_file = samples.orders_header_with(columns) + order_rows
-  with_files(weather_file, samples.stacks_header + stack_rows, orders_file, scene)
+  with_files(june_weather(days), samples.stacks_header + stack_rows, orders_file, scene)
 }
 
 fn with_files(weather_file: Str, stacks_file: Str, orders_file: Str, scene: fn()) {
@@ -963,6 +968,297 @@ test "a moved order keeps what wasn't taken, and gets the rest from one stack" w
 
       Left to sell:
         Rest: 1000 l of birch stacked, or 1500 l loose
+
+      """
+    expect run_command("--journal {all_files}") == CommandResult { stdout }
+  })
+}
+
+test "what's taken from each of an order's stacks is replaced by itself" with scenarios {
+  stack_rows = """
+    Rest,birch,2026-06-01,1000,30,
+    Open,birch,2026-06-01,4000,19.9,
+    Roof,birch,2026-06-01,1000,18,2026-06-01
+    Shed,birch,2026-06-01,3000,18,2026-06-01
+    """
+  order_rows = """
+    Mari,2026-06-01,birch,4000,stacked,20.0,2026-06-03,
+    Kadri,2026-06-01,birch,1000,stacked,20.0,2026-09-01,2026-06-02
+    Jaan,2026-06-01,birch,4000,stacked,20.0,2026-09-01,
+    """
+  in_june([cloudburst, june, june], stack_rows, "cancelled", order_rows, () => {
+    stdout = """
+      2026-06-01 Rest is built: 1000 l of birch at 30.0%
+      2026-06-01 Open is built: 4000 l of birch at 19.9%
+      2026-06-01 Roof is built: 1000 l of birch at 18.0%
+      2026-06-01 Roof is moved under cover
+      2026-06-01 Shed is built: 3000 l of birch at 18.0%
+      2026-06-01 Shed is moved under cover
+      2026-06-01 Mari, 4000 l of stacked birch at up to 20.0%
+          old: promised 2026-06-03, expected 2026-06-03, from Open (4000 l)
+          new: promised 2026-06-03, expected 2026-06-03, from Open (4000 l)
+      2026-06-01 Kadri, 1000 l of stacked birch at up to 20.0%
+          old: promised 2026-09-01, expected 2026-09-01, from Rest (1000 l)
+          new: promised 2026-09-01, expected 2026-09-01, from Rest (1000 l)
+      2026-06-01 Jaan, 4000 l of stacked birch at up to 20.0%
+          old: refused
+          new: promised 2026-09-01, expected 2026-09-01, from Roof (1000 l) and Shed (3000 l)
+      2026-06-02 Mari, 4000 l of stacked birch at up to 20.0%
+          old: promised 2026-06-03, expected 2026-06-03, from Open (4000 l)
+          new: promised 2026-06-03, expected 2026-06-03, from Roof (1000 l) and Shed (3000 l)
+      2026-06-02 Kadri, 1000 l of stacked birch at up to 20.0%
+          old: promised 2026-09-01, cancelled 2026-06-02
+          new: promised 2026-09-01, cancelled 2026-06-02
+      2026-06-02 Jaan, 4000 l of stacked birch at up to 20.0%
+          old: refused
+          new: promised 2026-09-01, expected 2026-09-01, from Rest (1000 l) and Open (3000 l)
+      2026-06-03 Mari, 4000 l of stacked birch at up to 20.0%
+          old: promised 2026-06-03, waiting with no date, from Open (4000 l)
+          new: promised 2026-06-03, delivered 2026-06-03, from Roof (1000 l) and Shed (3000 l)
+
+      Orders that differ from 2026-06-01 to 2026-06-03: 2 of 3
+
+      Mari
+        Ordered 2026-06-01, 4000 l of stacked birch at up to 20.0%: dates and stacks differ
+          old: promised 2026-06-03, waiting with no date, from Open (4000 l)
+          new: promised 2026-06-03, delivered 2026-06-03, from Roof (1000 l) and Shed (3000 l)
+
+      Jaan
+        Ordered 2026-06-01, 4000 l of stacked birch at up to 20.0%: dates and stacks differ
+          old: refused
+          new: promised 2026-09-01, expected 2026-09-01, from Rest (1000 l) and Open (3000 l)
+
+      Left to sell:
+        Open: 1000 l of birch stacked, or 1500 l loose
+
+      """
+    expect run_command("--journal {all_files}") == CommandResult { stdout }
+  })
+}
+
+test "wood that two orders take in one chain of moves is replaced from one stack" with scenarios {
+  stack_rows = """
+    Rest,birch,2026-06-01,1000,30,
+    Open,birch,2026-06-01,5000,19.9,
+    Shed,birch,2026-06-01,5000,18,2026-06-01
+    Roof,birch,2026-06-01,5000,22,2026-06-01
+    """
+  order_rows = """
+    Mari,2026-06-01,birch,5000,stacked,20.0,2026-06-03
+    Jaan,2026-06-01,birch,1000,stacked,17.0,2026-09-01
+    Liis,2026-06-01,birch,4000,stacked,17.0,2026-09-01
+    Saun,2026-06-01,birch,5000,stacked,20.0,2026-09-01
+    """
+  weather_file = june_weather([cloudburst, june, june])
+  stacks_file = samples.stacks_header + stack_rows
+  with_files(weather_file, stacks_file, samples.orders_header + order_rows, () => {
+    stdout = """
+      Orders that differ from 2026-06-01 to 2026-06-03: 4 of 4
+
+      Mari
+        Ordered 2026-06-01, 5000 l of stacked birch at up to 20.0%: dates and stacks differ
+          old: promised 2026-06-03, waiting with no date, from Open (5000 l)
+          new: promised 2026-06-03, delivered 2026-06-03, from Shed (5000 l)
+
+      Jaan
+        Ordered 2026-06-01, 1000 l of stacked birch at up to 17.0%: dates and stacks differ
+          old: promised 2027-05-24, expected 2027-05-24, from Rest (1000 l)
+          new: promised 2026-09-01, expected 2026-09-01, from Roof (1000 l)
+
+      Liis
+        Ordered 2026-06-01, 4000 l of stacked birch at up to 17.0%: stacks differ
+          old: promised 2026-09-01, expected 2026-09-01, from Shed (4000 l)
+          new: promised 2026-09-01, expected 2026-09-01, from Roof (4000 l)
+
+      Saun
+        Ordered 2026-06-01, 5000 l of stacked birch at up to 20.0%: stacks differ
+          old: promised 2026-09-01, expected 2026-09-01, from Roof (5000 l)
+          new: promised 2026-09-01, expected 2026-09-01, from Open (5000 l)
+
+      Left to sell:
+        Rest: 1000 l of birch stacked, or 1500 l loose
+
+      """
+    expect run_command(all_files) == CommandResult { stdout }
+  })
+}
+
+test "a split may skip a stack, and a customer is named as in the order placed first"
+    with scenarios {
+  stack_rows = """
+    A,birch,2026-06-01,1000,18,
+    B,birch,2026-06-01,1000,18,
+    C,birch,2026-06-01,3000,18,
+    D,alder,2026-06-03,667,18,
+    """
+  order_rows = """
+    MARI,2026-06-03,alder,1000,loose,20.0,
+    Mari,2026-06-01,birch,4000,stacked,20.0,
+    Jaan,2026-06-02,birch,1000,stacked,20.0,
+    """
+  weather_file = june_weather([june, june, june])
+  stacks_file = samples.stacks_header + stack_rows
+  with_files(weather_file, stacks_file, samples.orders_header + order_rows, () => {
+    stdout = """
+      Orders that differ from 2026-06-01 to 2026-06-03: 3 of 3
+
+      Mari
+        Ordered 2026-06-01, 4000 l of stacked birch at up to 20.0%: dates and stacks differ
+          old: refused
+          new: promised 2026-06-01, delivered 2026-06-01, from A (1000 l) and C (3000 l)
+        Ordered 2026-06-03, 1000 l of loose alder at up to 20.0%: dates and stacks differ
+          old: refused
+          new: promised 2026-06-03, delivered 2026-06-03, from D (667 l)
+
+      Jaan
+        Ordered 2026-06-02, 1000 l of stacked birch at up to 20.0%: stacks differ
+          old: promised 2026-06-02, delivered 2026-06-02, from A (1000 l)
+          new: promised 2026-06-02, delivered 2026-06-02, from B (1000 l)
+
+      No wood is left to sell.
+
+      """
+    expect run_command(all_files) == CommandResult { stdout }
+  })
+}
+
+test "a first promise never gets earlier, and only the journal shows a delay that both books share"
+    with scenarios {
+  stack_rows = """
+    Green,birch,2026-06-01,2000,30,
+    Shed,birch,2026-06-02,2000,18,2026-06-02
+    A1,alder,2026-06-01,1000,19.9,
+    """
+  order_rows = """
+    Mari,2026-06-01,birch,2000,stacked,20.0,
+    Jaan,2026-06-01,alder,1000,stacked,20.0,2026-06-02
+    """
+  weather_file = june_weather([cloudburst, june, june, june, june, june, june, june, june])
+  stacks_file = samples.stacks_header + stack_rows
+  with_files(weather_file, stacks_file, samples.orders_header + order_rows, () => {
+    stdout = """
+      2026-06-01 Green is built: 2000 l of birch at 30.0%
+      2026-06-01 A1 is built: 1000 l of alder at 19.9%
+      2026-06-01 Mari, 2000 l of stacked birch at up to 20.0%
+          old: promised 2026-08-12, expected 2026-08-12, from Green (2000 l)
+          new: promised 2026-08-12, expected 2026-08-12, from Green (2000 l)
+      2026-06-01 Jaan, 1000 l of stacked alder at up to 20.0%
+          old: promised 2026-06-02, expected 2026-06-02, from A1 (1000 l)
+          new: promised 2026-06-02, expected 2026-06-02, from A1 (1000 l)
+      2026-06-02 Shed is built: 2000 l of birch at 18.0%
+      2026-06-02 Shed is moved under cover
+      2026-06-02 Mari, 2000 l of stacked birch at up to 20.0%
+          old: promised 2026-08-12, expected 2026-08-12, from Green (2000 l)
+          new: promised 2026-08-12, expected 2026-08-12, from Shed (2000 l)
+      2026-06-02 Jaan, 1000 l of stacked alder at up to 20.0%
+          old: promised 2026-06-02, waiting with no date, from A1 (1000 l)
+          new: promised 2026-06-02, expected 2026-06-07, from A1 (1000 l)
+      2026-06-07 Jaan, 1000 l of stacked alder at up to 20.0%
+          old: promised 2026-06-02, delivered 2026-06-07, from A1 (1000 l)
+          new: promised 2026-06-02, delivered 2026-06-07, from A1 (1000 l)
+
+      Orders that differ from 2026-06-01 to 2026-06-09: 1 of 2
+
+      Mari
+        Ordered 2026-06-01, 2000 l of stacked birch at up to 20.0%: stacks differ
+          old: promised 2026-08-12, expected 2026-08-12, from Green (2000 l)
+          new: promised 2026-08-12, expected 2026-08-12, from Shed (2000 l)
+
+      Left to sell:
+        Green: 2000 l of birch stacked, or 3000 l loose
+
+      """
+    expect run_command("--journal {all_files}") == CommandResult { stdout }
+  })
+}
+
+test "an order with no date keeps its wood from a new one, and gets a date once it's covered"
+    with scenarios {
+  stack_rows = "Open,birch,2026-06-01,2000,15,2026-06-04"
+  order_rows = """
+    Mari,2026-06-01,birch,2000,stacked,15.5,2026-06-04
+    Jaan,2026-06-03,birch,1000,stacked,25.0,
+    """
+  weather_file = june_weather([cloudburst, june, june, june])
+  stacks_file = samples.stacks_header + stack_rows
+  with_files(weather_file, stacks_file, samples.orders_header + order_rows, () => {
+    stdout = """
+      2026-06-01 Open is built: 2000 l of birch at 15.0%
+      2026-06-01 Mari, 2000 l of stacked birch at up to 15.5%
+          old: promised 2026-06-04, expected 2026-06-04, from Open (2000 l)
+          new: promised 2026-06-04, expected 2026-06-04, from Open (2000 l)
+      2026-06-02 Mari, 2000 l of stacked birch at up to 15.5%
+          old: promised 2026-06-04, expected 2026-06-04, from Open (2000 l)
+          new: promised 2026-06-04, waiting with no date, from Open (2000 l)
+      2026-06-03 Jaan, 1000 l of stacked birch at up to 25.0%
+          old: refused
+          new: refused
+      2026-06-04 Open is moved under cover
+      2026-06-04 Mari, 2000 l of stacked birch at up to 15.5%
+          old: promised 2026-06-04, waiting with no date, from Open (2000 l)
+          new: promised 2026-06-04, expected 2026-06-09, from Open (2000 l)
+
+      Orders that differ from 2026-06-01 to 2026-06-04: 1 of 2
+
+      Mari
+        Ordered 2026-06-01, 2000 l of stacked birch at up to 15.5%: dates differ
+          old: promised 2026-06-04, waiting with no date, from Open (2000 l)
+          new: promised 2026-06-04, expected 2026-06-09, from Open (2000 l)
+
+      No wood is left to sell.
+
+      """
+    expect run_command("--journal {all_files}") == CommandResult { stdout }
+  })
+}
+
+test "a spreadsheet's export is read, with its byte-order mark, nameless columns and quoted lines"
+    with scenarios {
+  weather_file = "\u{feff}{two_days.replace("\n", "\r\n")}"
+  orders_file = "\u{feff}{samples.orders_header.trim_end()},,\r\n"
+    + "\"Mari\n,,\nTamm\",2026-06-01,birch,13500,loose,20.0,,,\r\n"
+    + ",,,,,,,,\r\n"
+  with_files(weather_file, samples.stacks_header + dry_stack, orders_file, () => {
+    stdout = """
+      Orders that differ from 2026-06-01 to 2026-06-02: 1 of 1
+
+      Mari\u{fffd},,\u{fffd}Tamm
+        Ordered 2026-06-01, 13500 l of loose birch at up to 20.0%: dates and stacks differ
+          old: refused
+          new: promised 2026-06-01, delivered 2026-06-01, from B1 (9000 l)
+
+      No wood is left to sell.
+
+      """
+    expect run_command(all_files) == CommandResult { stdout }
+  })
+}
+
+test "a filled column of the orders that has no name is bad input" with scenarios {
+  stack_rows = "B1,birch,2026-06-01,9000,18,2026-06-01"
+  order_rows = "Mari,2026-06-01,birch,6000,loose,20.0,,2026-06-02"
+  in_june([june, june], stack_rows, "", order_rows, () => {
+    stderr = "firewood: the orders file: line 2: there's text in column 8, which has no name\n"
+    expect run_command(all_files) == CommandResult { exit_code: 2, stderr }
+  })
+}
+
+test "a day that's missing from the weather is bad input" with scenarios {
+  weather_file = "{samples.weather_header}2026-06-01,{june}\n2026-06-03,{june}\n"
+  orders_file = samples.orders_header + "Mari,2026-06-01,birch,6000,loose,20.0,"
+  with_files(weather_file, samples.stacks_header + dry_stack, orders_file, () => {
+    stderr = "firewood: the weather file: line 3: expected the day after 2026-06-01, but found 2026-06-03\n"
+    expect run_command(all_files) == CommandResult { exit_code: 2, stderr }
+  })
+}
+
+test "a journal with nothing to tell still ends with its blank line" with scenarios {
+  with_files(two_days, samples.stacks_header, samples.orders_header, () => {
+    stdout = """
+
+      Orders that differ from 2026-06-01 to 2026-06-02: 0 of 0
+
+      No wood is left to sell.
 
       """
     expect run_command("--journal {all_files}") == CommandResult { stdout }
