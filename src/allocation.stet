@@ -57,7 +57,7 @@ pub spec fn moves_only_newer(
   after.size == before.size and every at in 0..after.size {
     every other: OrderId {
       other == order
-        or (promises.get(other) is some(theirs) and theirs.rank > rank)
+        or is_newer(other, promises, order, rank)
         or after[at].held_for(other) == before[at].held_for(other)
     }
   }
@@ -124,8 +124,8 @@ pub fn allocate(
         and moves_only_newer(old stacks, stacks, promises, order, promise.rank)
       invariant are_for_newer(replacements, promises, order, promise.rank)
 
-      apply(edit stacks, move, chain.liters)
-      record(edit replacements, move, chain.liters, stacks.size)
+      make_move(edit stacks, move, chain.liters)
+      track_replacement(edit replacements, move, chain.liters, stacks.size)
     }
 
     missing -= hold(edit stacks, chain.stack, order, min(chain.liters, missing))
@@ -143,7 +143,7 @@ pub fn allocate(
     invariant are_for_newer(replacements, promises, order, promise.rank)
 
     liters = replacements[at].shares[move.from]
-    apply(edit stacks, move, liters)
+    make_move(edit stacks, move, liters)
     replacements[at].shift(move, liters)
   }
 
@@ -178,8 +178,15 @@ fn give_back_unsuitable(
 // An order swaps wood in one stack for as much in another.
 data Move { order: OrderId, from: StackId, to: StackId }
 
-// Making the moves in turn frees this many liters in `stack`.
+// Making the moves in turn frees this many liters in `stack`. They're kept in the reverse of the
+// order that they're found in, since only the last one found goes to free wood, and each move frees
+// the wood that the next one takes.
 data Chain { moves: List<Move>, stack: StackId, liters: Liters }
+
+// Whether `other` was first promised after this order, which has this rank.
+spec fn is_newer(other: OrderId, promises: Promises, order: OrderId, rank: Int) -> Bool {
+  other != order and promises.get(other) is some(theirs) and theirs.rank > rank
+}
 
 // Whether a move takes a newer order to a stack that suits it, if it has a day to keep.
 spec fn is_fair(
@@ -189,9 +196,8 @@ spec fn is_fair(
   order: OrderId,
   rank: Int,
 ) -> Bool {
-  move.order != order
+  is_newer(move.order, promises, order, rank)
     and promises.get(move.order) is some(promise)
-    and promise.rank > rank
     and (promise.day is none or outlook.suits(move.to, promise))
 }
 
@@ -200,6 +206,20 @@ spec fn is_fair(
 fn can_move_to(stack: StackId, promise: Promise, outlook: Outlook) -> Bool {
   if promise.day is none { return outlook.stacks.get(stack)?.species == promise.species }
   outlook.suits(stack, promise)
+}
+
+// Where a moved order belongs: in the oldest stack that it can move to, and that has room for all
+// the liters that are taken from it. This is none if it has to be split.
+fn destination(
+  candidates: [StackId],
+  promise: Promise,
+  outlook: Outlook,
+  liters: Int,
+  room: fn(StackId) -> Int,
+) -> StackId? {
+  claim if result is some(stack) { promise.day is none or outlook.suits(stack, promise) }
+
+  candidates.first_where(stack => room(stack) >= liters and can_move_to(stack, promise, outlook))
 }
 
 // Finds some wood for the order by moving as few others as it can. For the order, and for each one
@@ -263,14 +283,16 @@ fn find_chain(
       if reached.is_empty() { continue }
       unreached.retain(to => not reached.has(to))
       taken = min(chain.liters, liters)
-      with_room = reached.first_where(to => stacks[to].free >= taken)
+
+      // Gathering can't stand in for this, since it never mends a split that has to stay one.
+      best = destination(reached, theirs, outlook, taken, to => stacks[to].free)
       for to in reached {
         invariant every queued in queue {
           outlook.suits(queued.stack, promise)
             and every move in queued.moves { is_fair(move, promises, outlook, order, promise.rank) }
         }
 
-        if with_room is some(oldest) and to != oldest { continue }
+        if best is not none and best != to { continue }
         var moves = copy chain.moves
         moves.insert(0, Move { order: other, from, to })
         queue.push(Chain { moves, stack: chain.stack, liters: taken })
@@ -290,11 +312,7 @@ spec fn are_for_newer(
   order: OrderId,
   rank: Int,
 ) -> Bool {
-  every replacement in replacements {
-    replacement.order != order
-      and promises.get(replacement.order) is some(promise)
-      and promise.rank > rank
-  }
+  every replacement in replacements { is_newer(replacement.order, promises, order, rank) }
 }
 
 fn Replacement.shift(edit self, move: Move, liters: Liters) {
@@ -302,7 +320,13 @@ fn Replacement.shift(edit self, move: Move, liters: Liters) {
   @shares[move.to] += liters
 }
 
-fn record(edit replacements: List<Replacement>, move: Move, liters: Liters, stack_count: Size) {
+// Notes the wood that a move gives an order, and the stack whose wood it replaces.
+fn track_replacement(
+  edit replacements: List<Replacement>,
+  move: Move,
+  liters: Liters,
+  stack_count: Size,
+) {
   claim every replacement in replacements {
     replacement.order == move.order
       or any was in old replacements { was.order == replacement.order }
@@ -327,8 +351,7 @@ fn record(edit replacements: List<Replacement>, move: Move, liters: Liters, stac
   }
 }
 
-// A replacement belongs in the oldest suitable stack that has room for all of it. Finds one with a
-// share somewhere else, and the move that would mend that.
+// Finds a replacement that isn't all in its destination, and a move that brings more of it there.
 fn find_misplaced(
   replacements: [Replacement],
   stacks: [Stack],
@@ -344,9 +367,8 @@ fn find_misplaced(
   all = List<StackId>.filled_by(stacks.size, stack => stack)
   for at, replacement in replacements {
     Replacement { order, shares, .. } = replacement
-    liters = shares.sum()
-    to = all.first_where(stack => {
-      stacks[stack].free + shares[stack] >= liters and can_move_to(stack, promises[order], outlook)
+    to = destination(all, promises[order], outlook, shares.sum(), stack => {
+      stacks[stack].free + shares[stack]
     }) else continue
 
     from = all.first_where(stack => stack != to and shares[stack] > 0) else continue
@@ -356,7 +378,7 @@ fn find_misplaced(
   none
 }
 
-fn apply(edit stacks: List<Stack>, move: Move, liters: Liters) {
+fn make_move(edit stacks: List<Stack>, move: Move, liters: Liters) {
   claim every order: OrderId { held(stacks, order) == held(old stacks, order) }
   claim only_changes_order(old stacks, stacks, move.order)
   claim every at in 0..stacks.size {

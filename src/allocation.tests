@@ -57,6 +57,12 @@ test "what's taken from an order is split only if no stack has room, and then fr
   expect puzzle.shares(0) == expected
 }
 
+test "a moved order that has to be split skips a stack, once one has room for all the rest" {
+  var puzzle = Puzzle.new([1, 2, 3, 7])
+  expect puzzle.order(7, [0, 1, 2, 3]) and puzzle.order(4, [3])
+  expect puzzle.shares(0) == [1, 0, 3, 3]
+}
+
 test "each order that's moved, and each of its stacks, gets the oldest with room in turn" {
   var puzzle = Puzzle.new([4, 1, 3])
   expect puzzle.order(3, [0, 1, 2]) and puzzle.order(1, [0, 1, 2]) and puzzle.order(4, [0])
