@@ -1,12 +1,14 @@
-// Finds an order's wood for a given day, moving newer orders between stacks to make room.
+// Sets an order's wood aside for a given day, in three steps. The order gives back the wood that
+// won't suit that day. It takes what's missing, which may move newer orders to other stacks. Then
+// the wood that those were given a part at a time is gathered into one stack, where there's room.
 //
-// This is a maximum flow, found by shortest augmenting paths. So if there's any way to serve the
-// order, and leave the older ones their wood and the newer ones their days, it's found.
-import ./outlook { Day, Outlook, Promise }
+// moves.stet finds the moves, and replacement.stet finds what to gather. Only this module changes
+// the stacks.
+import ./moves { Move, Search, find_chain, is_newer }
+import ./outlook { Outlook, Promise, Promises }
+import ./replacement { Replacement, are_for_newer, find_misplaced, track_replacement }
 import ./stack { OrderId, Stack, StackId }
-import ./wood { Liters, Moisture, Species }
-
-pub type Promises = Map<OrderId, Promise>
+import ./wood { Liters }
 
 // All the wood that's set aside for an order.
 pub spec fn held(stacks: [Stack], order: OrderId) -> Int {
@@ -31,7 +33,7 @@ pub spec fn same_wood(before: [Stack], after: [Stack]) -> Bool {
 pub spec fn harms_no_other(
   before: [Stack],
   after: [Stack],
-  promises: Promises,
+  promises: outlook.Promises,
   outlook: Outlook,
   order: OrderId,
 ) -> Bool {
@@ -50,7 +52,7 @@ pub spec fn harms_no_other(
 pub spec fn moves_only_newer(
   before: [Stack],
   after: [Stack],
-  promises: Promises,
+  promises: outlook.Promises,
   order: OrderId,
   rank: Int,
 ) -> Bool {
@@ -63,13 +65,9 @@ pub spec fn moves_only_newer(
   }
 }
 
-// There isn't enough wood. The search drew all that it could from the stacks that it reached, so
-// another day can only do better if one of the rest suits it.
-pub data Shortage { unreached: List<StackId> }
-
 // The stacks that are worth searching for an order of this rank, oldest first. One that's all sold
 // or held for older orders is no help, however dry it gets.
-pub fn usable_stacks(stacks: [Stack], promises: Promises, rank: Size) -> List<StackId> {
+pub fn usable_stacks(stacks: [Stack], promises: outlook.Promises, rank: Size) -> List<StackId> {
   List<StackId>.filled_by(stacks.size, at => at).filter(at => {
     stacks[at].free > 0 or stacks[at].holds.any((order, _) => promises[order].rank >= rank)
   })
@@ -80,7 +78,7 @@ pub fn usable_stacks(stacks: [Stack], promises: Promises, rank: Size) -> List<St
 pub fn allocate(
   take stacks: List<Stack>,
   usable: [StackId],
-  promises: Promises,
+  promises: outlook.Promises,
   outlook: Outlook,
   order: OrderId,
   promise: Promise,
@@ -104,50 +102,21 @@ pub fn allocate(
     succeeds
   }
 
+  search = Search { order, promise, promises, outlook }
   give_back_unsuitable(edit stacks, outlook, order, promise)
-  var missing: Liters = promise.liters - stacks.sum(stack => stack.held_for(order))
-  var replacements = List<Replacement>()
-  while missing > 0 {
-    invariant held(stacks, order) + missing == promise.liters
-    invariant is_backed(stacks, outlook, order, promise)
-    invariant harms_no_other(old stacks, stacks, promises, outlook, order)
-    invariant same_wood(old stacks, stacks)
-      and moves_only_newer(old stacks, stacks, promises, order, promise.rank)
-    invariant are_for_newer(replacements, promises, order, promise.rank)
-
-    chain = find_chain(stacks, usable, promises, outlook, order, promise, missing)
-    for move in chain.moves {
-      invariant held(stacks, order) + missing == promise.liters
-      invariant is_backed(stacks, outlook, order, promise)
-      invariant harms_no_other(old stacks, stacks, promises, outlook, order)
-      invariant same_wood(old stacks, stacks)
-        and moves_only_newer(old stacks, stacks, promises, order, promise.rank)
-      invariant are_for_newer(replacements, promises, order, promise.rank)
-
-      make_move(edit stacks, move, chain.liters)
-      track_replacement(edit replacements, move, chain.liters, stacks.size)
-    }
-
-    missing -= hold(edit stacks, chain.stack, order, min(chain.liters, missing))
-  }
-
-  // Several chains may each have taken a part of an order's wood, and found room for just that
-  // part. This ends, since a replacement is only gathered into one stack, or moved whole to an
-  // older one.
-  while find_misplaced(replacements, stacks, promises, outlook) is some((at, move)) {
-    invariant held(stacks, order) == promise.liters
-    invariant is_backed(stacks, outlook, order, promise)
-    invariant harms_no_other(old stacks, stacks, promises, outlook, order)
-    invariant same_wood(old stacks, stacks)
-      and moves_only_newer(old stacks, stacks, promises, order, promise.rank)
-    invariant are_for_newer(replacements, promises, order, promise.rank)
-
-    liters = replacements[at].shares[move.from]
-    make_move(edit stacks, move, liters)
-    replacements[at].shift(move, liters)
-  }
-
+  replacements = take_missing(edit stacks, usable, search)
+  gather(edit stacks, replacements, search)
   stacks
+}
+
+// What every move keeps true: the order's wood suits it, and only newer orders have been moved,
+// with no harm to them.
+spec fn is_safe_change(before: [Stack], after: [Stack], search: Search) -> Bool {
+  Search { order, promise, promises, outlook } = search
+  is_backed(after, outlook, order, promise)
+    and harms_no_other(before, after, promises, outlook, order)
+    and same_wood(before, after)
+    and moves_only_newer(before, after, promises, order, promise.rank)
 }
 
 fn give_back_unsuitable(
@@ -175,207 +144,52 @@ fn give_back_unsuitable(
   }
 }
 
-// An order swaps wood in one stack for as much in another.
-data Move { order: OrderId, from: StackId, to: StackId }
-
-// Making the moves in turn frees this many liters in `stack`. They're kept in the reverse of the
-// order that they're found in, since only the last one found goes to free wood, and each move frees
-// the wood that the next one takes.
-data Chain { moves: List<Move>, stack: StackId, liters: Liters }
-
-// Whether `other` was first promised after this order, which has this rank.
-spec fn is_newer(other: OrderId, promises: Promises, order: OrderId, rank: Int) -> Bool {
-  other != order and promises.get(other) is some(theirs) and theirs.rank > rank
-}
-
-// Whether a move takes a newer order to a stack that suits it, if it has a day to keep.
-spec fn is_fair(
-  move: Move,
-  promises: Promises,
-  outlook: Outlook,
-  order: OrderId,
-  rank: Int,
-) -> Bool {
-  is_newer(move.order, promises, order, rank)
-    and promises.get(move.order) is some(promise)
-    and (promise.day is none or outlook.suits(move.to, promise))
-}
-
-// An order with no day can wait on any stack of its species. If it stayed put, it could hold up an
-// older order that has the very wood that it needs.
-fn can_move_to(stack: StackId, promise: Promise, outlook: Outlook) -> Bool {
-  if promise.day is none { return outlook.stacks.get(stack)?.species == promise.species }
-  outlook.suits(stack, promise)
-}
-
-// Where a moved order belongs: in the oldest stack that it can move to, and that has room for all
-// the liters that are taken from it. This is none if it has to be split.
-fn destination(
-  candidates: [StackId],
-  promise: Promise,
-  outlook: Outlook,
-  liters: Int,
-  room: fn(StackId) -> Int,
-) -> StackId? {
-  claim if result is some(stack) { promise.day is none or outlook.suits(stack, promise) }
-
-  candidates.first_where(stack => room(stack) >= liters and can_move_to(stack, promise, outlook))
-}
-
-// Finds some wood for the order by moving as few others as it can. For the order, and for each one
-// that it moves, it prefers a stack with free room for all that's needed, and then the oldest.
-fn find_chain(
-  stacks: [Stack],
-  usable: [StackId],
-  promises: Promises,
-  outlook: Outlook,
-  order: OrderId,
-  promise: Promise,
-  missing: Liters,
-) -> Chain {
+// Takes wood for the order until it has all of it, and returns what the moved orders got instead.
+fn take_missing(edit stacks: List<Stack>, usable: [StackId], search: Search) -> List<Replacement> {
+  proved require held(stacks, search.order) <= search.promise.liters
+  proved require is_backed(stacks, search.outlook, search.order, search.promise)
+  claim if held(old stacks, search.order) == search.promise.liters { succeeds }
   claim if succeeds {
-    outlook.suits(result.stack, promise)
-      and every move in result.moves { is_fair(move, promises, outlook, order, promise.rank) }
+    held(stacks, search.order) == search.promise.liters
+      and is_safe_change(old stacks, stacks, search)
+      and are_for_newer(result, search)
   }
 
-  var queue = List<Chain>(), unreached = List<StackId>()
-  for at in usable {
-    invariant every chain in queue {
-      outlook.suits(chain.stack, promise) and chain.moves.is_empty()
+  var missing: Liters = search.promise.liters - stacks.sum(stack => stack.held_for(search.order))
+  var replacements = List<Replacement>()
+  while missing > 0 {
+    invariant held(stacks, search.order) + missing == search.promise.liters
+    invariant is_safe_change(old stacks, stacks, search) and are_for_newer(replacements, search)
+
+    chain = find_chain(stacks, usable, search, missing)
+    for move in chain.moves {
+      invariant is_safe_change(old stacks, stacks, search) and are_for_newer(replacements, search)
+
+      make_move(edit stacks, move, chain.liters)
+      track_replacement(edit replacements, move, chain.liters, stacks.size)
     }
 
-    if not outlook.suits(at, promise) {
-      unreached.push(at)
-      continue
-    }
-
-    chain = Chain { moves: [], stack: at, liters: missing }
-    if stacks[at].free >= missing { return chain }
-    queue.push(chain)
+    missing -= hold(edit stacks, chain.stack, search.order, min(chain.liters, missing))
   }
 
-  // Orders with the same needs can move to the same stacks, so only the first reaches any.
-  var next = 0, needs_seen = Set<(Species, Moisture, Day?)>()
-  while next < queue.size {
-    invariant every chain in queue {
-      outlook.suits(chain.stack, promise)
-        and every move in chain.moves { is_fair(move, promises, outlook, order, promise.rank) }
-    }
-
-    chain = copy queue[next]
-    next += 1
-    from = chain.moves.first()?.to else chain.stack
-    if stacks[from].free > 0 {
-      return Chain { ..chain, liters: min(chain.liters, stacks[from].free) }
-    }
-
-    for other, liters in stacks[from].holds {
-      invariant every queued in queue {
-        outlook.suits(queued.stack, promise)
-          and every move in queued.moves { is_fair(move, promises, outlook, order, promise.rank) }
-      }
-
-      if other == order { continue }
-      theirs = promises.get(other) else panic("all wood is held for a promise")
-      if theirs.rank <= promise.rank { continue }
-      if not needs_seen.add((theirs.species, theirs.limit, theirs.day)) { continue }
-      reached = unreached.filter(to => can_move_to(to, theirs, outlook))
-      if reached.is_empty() { continue }
-      unreached.retain(to => not reached.has(to))
-      taken = min(chain.liters, liters)
-
-      // Gathering can't stand in for this, since it never mends a split that has to stay one.
-      best = destination(reached, theirs, outlook, taken, to => stacks[to].free)
-      for to in reached {
-        invariant every queued in queue {
-          outlook.suits(queued.stack, promise)
-            and every move in queued.moves { is_fair(move, promises, outlook, order, promise.rank) }
-        }
-
-        if best is not none and best != to { continue }
-        var moves = copy chain.moves
-        moves.insert(0, Move { order: other, from, to })
-        queue.push(Chain { moves, stack: chain.stack, liters: taken })
-      }
-    }
-  }
-
-  fail Shortage { unreached }
+  replacements
 }
 
-// What an order has in each stack, in place of the wood that was taken from it in one.
-data Replacement { order: OrderId, taken_from: StackId, shares: List<Liters> }
+// Moves each replacement to its destination, if it has one. This ends, since a replacement is only
+// gathered into one stack, or moved whole to an older one.
+fn gather(edit stacks: List<Stack>, take replacements: List<Replacement>, search: Search) {
+  proved require are_for_newer(replacements, search)
+  proved require is_backed(stacks, search.outlook, search.order, search.promise)
+  claim held(stacks, search.order) == held(old stacks, search.order)
+  claim is_safe_change(old stacks, stacks, search)
 
-spec fn are_for_newer(
-  replacements: [Replacement],
-  promises: Promises,
-  order: OrderId,
-  rank: Int,
-) -> Bool {
-  every replacement in replacements { is_newer(replacement.order, promises, order, rank) }
-}
+  while find_misplaced(replacements, stacks, search) is some((at, move)) {
+    invariant is_safe_change(old stacks, stacks, search) and are_for_newer(replacements, search)
 
-fn Replacement.shift(edit self, move: Move, liters: Liters) {
-  @shares[move.from] -= liters
-  @shares[move.to] += liters
-}
-
-// Notes the wood that a move gives an order, and the stack whose wood it replaces.
-fn track_replacement(
-  edit replacements: List<Replacement>,
-  move: Move,
-  liters: Liters,
-  stack_count: Size,
-) {
-  claim every replacement in replacements {
-    replacement.order == move.order
-      or any was in old replacements { was.order == replacement.order }
+    liters = replacements[at].shares[move.from]
+    make_move(edit stacks, move, liters)
+    replacements[at].shift(move, liters)
   }
-
-  // Wood that's moved again still replaces what was first taken.
-  var rest = liters
-  for edit replacement in replacements {
-    if replacement.order != move.order { continue }
-    again = min(replacement.shares[move.from], rest)
-    replacement.shift(move, again)
-    rest -= again
-  }
-
-  if rest == 0 { return }
-  if replacements.find_where(had => had.order == move.order and had.taken_from == move.from)
-      is some(at) {
-    replacements[at].shares[move.to] += rest
-  } else {
-    shares = List<Liters>.filled_by(stack_count, at => if at == move.to { rest } else { 0 })
-    replacements.push(Replacement { order: move.order, taken_from: move.from, shares })
-  }
-}
-
-// Finds a replacement that isn't all in its destination, and a move that brings more of it there.
-fn find_misplaced(
-  replacements: [Replacement],
-  stacks: [Stack],
-  promises: Promises,
-  outlook: Outlook,
-) -> (Size, Move)? {
-  claim if result is some((at, move)) {
-    replacements.get(at)?.order == move.order
-      and promises.get(move.order) is some(promise)
-      and (promise.day is none or outlook.suits(move.to, promise))
-  }
-
-  all = List<StackId>.filled_by(stacks.size, stack => stack)
-  for at, replacement in replacements {
-    Replacement { order, shares, .. } = replacement
-    to = destination(all, promises[order], outlook, shares.sum(), stack => {
-      stacks[stack].free + shares[stack]
-    }) else continue
-
-    from = all.first_where(stack => stack != to and shares[stack] > 0) else continue
-    return (at, Move { order, from, to })
-  }
-
-  none
 }
 
 fn make_move(edit stacks: List<Stack>, move: Move, liters: Liters) {

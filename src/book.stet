@@ -1,8 +1,8 @@
 // The new order book, which takes over from the Python module's reservations.
 import ./allocation {
-  Promises, allocate, harms_no_other, held, is_backed, moves_only_newer, same_wood, usable_stacks,
+  allocate, harms_no_other, held, is_backed, moves_only_newer, same_wood, usable_stacks,
 }
-import ./outlook { Day, Outlook, Promise }
+import ./outlook { Day, Outlook, Promise, Promises }
 import ./room { first_day_with_room, has_room, no_more_room }
 import ./stack { OrderId, Stack, StackId, holding_frees_nothing }
 import ./wood { Liters, Request }

@@ -1,6 +1,6 @@
 // How dry each stack is today and is expected to be, and which promises that suits.
 import ./old_yard { Reading }
-import ./stack { StackId }
+import ./stack { OrderId, StackId }
 import ./wood { Liters, Moisture, Species }
 
 // A count of days, as `time.Date.day_number` gives.
@@ -25,6 +25,8 @@ pub data Promise {
   // The day that the order is to go out. It's none while no day in the forecast will do.
   day: Day?,
 } where (day else first_day) >= first_day
+
+pub type Promises = Map<OrderId, Promise>
 
 // Whether a stack is the right species for a promise, and dry enough on the promised day.
 pub fn Outlook.suits(self, stack: StackId, promise: Promise) -> Bool {
