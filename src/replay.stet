@@ -2,12 +2,13 @@
 // moisture, which is the module's, but each has its own copy of the wood to sell.
 import time { Date }
 import ./allocation { same_wood }
-import ./book { Book, Lot, keeps_order }
+import ./book { Book, keeps_order }
 import ./booking { Booking, Books, Outcome, Wait }
 import ./ledger {
   Ledger, date_of, fills, first_day, has_nothing_due, is_dry, is_report_of, is_same_day,
   jumps_nobody, taken, was_answered,
 }
+import ./old_ledger { OldLedger }
 import ./old_yard { Legacy, OldYard }
 import ./outlook { Drying, Outlook }
 import ./season { OrderRow, Season, StackRow }
@@ -32,7 +33,7 @@ pub data Replay {
 
 type Yards {
   legacy: OldYard,
-  legacy_bookings: List<Booking?> = [],
+  old_ledger: OldLedger,
   ledger: Ledger,
   today: Date,
 
@@ -169,6 +170,7 @@ pub fn play(season: Season) -> Replay {
 
   var yards = Yards {
     legacy: OldYard.open(season.first),
+    old_ledger: OldLedger.new(),
     ledger: Ledger.new(season.first.day_number()),
     today: season.first,
   }
@@ -208,7 +210,7 @@ pub fn play(season: Season) -> Replay {
     yards.place_orders(season)
 
     pickups = pickups_on(season, yards.today)
-    yards.deliver_legacy(pickups)
+    yards.old_ledger.send_out(edit yards.legacy, pickups, yards.today)
     yards.ledger.send_due(pickups)
     yards.note_changes()
     yards.note_turned_away(pickups)
@@ -382,11 +384,7 @@ fn Yards.cancel_orders(edit self, season: Season) {
     }
 
     if row.cancelled != @today { continue }
-    if @legacy.cancel(order) {
-      booking = @legacy_bookings[order] else panic("the module only cancels what it reserved")
-      @legacy_bookings[order] = Booking { ..booking, delivery: :cancelled(@today), lots: [] }
-    }
-
+    @old_ledger.cancel(edit @legacy, order, @today)
     @ledger.cancel(order, @today)
   }
 }
@@ -458,12 +456,7 @@ fn Yards.place_orders(edit self, season: Season) {
     invariant every at, request in @ledger.requests { request == season.orders[at].request() }
 
     if row.placed != @today { continue }
-    @legacy_bookings.push(@legacy.reserve(order, row.request()).map(reserved => Booking {
-      promised: reserved.promised,
-      delivery: :expected(reserved.promised),
-      lots: [Lot { stack: reserved.stack, liters: reserved.liters }],
-    }))
-
+    @old_ledger.place(edit @legacy, order, row.request())
     @ledger.place(row.request(), row.wait_until)
   }
 }
@@ -493,19 +486,6 @@ spec fn are_pickups_on(orders: [OrderId], season: Season, day: Int) -> Bool {
   }
 }
 
-fn Yards.deliver_legacy(edit self, pickups: [OrderId]) {
-  sent = @legacy.deliver(pickups)
-  for order, edit legacy in @legacy_bookings {
-    if edit legacy is some(booking) {
-      if sent.has(order) {
-        booking.delivery = :made(@today)
-      } else if booking.delivery == :expected(@today) {
-        booking.delivery = :undated  // The module never gives a second date.
-      }
-    }
-  }
-}
-
 fn Yards.note_changes(edit self) {
   claim is_report_of(current_of(@outcomes), @ledger) and identical(@ledger, old @ledger)
   claim wait_of(@outcomes) == @ledger.waits
@@ -515,7 +495,7 @@ fn Yards.note_changes(edit self) {
   for order, current in bookings {
     invariant current_of(outcomes) == bookings[..order]
 
-    outcome = Outcome { legacy: @legacy_bookings[order], current, wait: @ledger.waits[order] }
+    outcome = Outcome { legacy: @old_ledger.bookings[order], current, wait: @ledger.waits[order] }
     if @outcomes.get(order) != outcome { @journal.push((@today, :order(order, outcome))) }
     outcomes.push(outcome)
   }

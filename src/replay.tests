@@ -1,4 +1,5 @@
 // These tests call the real Python module.
+import ./book { Lot }
 import ./drawn { SomeSeason }
 import ./drying_model { Pile }
 import ./old_yard { Reading }
