@@ -1,19 +1,28 @@
 // Plays a season through the Python module and the new book, a day at a time. Both see the same
 // moisture, which is the module's, but each has its own copy of the wood to sell.
 import time { Date }
-import ./allocation { same_wood }
-import ./book { Book, keeps_order }
-import ./booking { Booking, Books, Outcome, Wait }
+import ./book { Book }
+import ./booking { Books, Outcome }
 import ./ledger {
-  Ledger, date_of, fills, first_day, has_nothing_due, is_dry, is_report_of, is_same_day,
-  jumps_nobody, taken, was_answered,
+  Ledger, date_of, first_day, has_nothing_due, is_report_of, jumps_nobody, was_answered,
 }
 import ./old_ledger { OldLedger }
 import ./old_yard { Legacy, OldYard }
 import ./outlook { Drying, Outlook }
-import ./season { OrderRow, Season, StackRow }
+import ./progress {
+  has_cancelled_before, has_covered, has_list_for, has_orders_before, has_same_orders,
+  has_stacks_before, only_adds_orders, only_cancels, wait_of, has_heeded,
+}
+import ./rules {
+  accounts_for_each_liter, are_pickups_on, covers_season, current_of, has_nothing_overdue,
+  has_sent_out_on, has_told_of_stacks, has_whole_and_dry_orders, heeds_cancellations, heeds_waits,
+  is_cancelled_today, is_covered_today, is_early_only_for_pickup, is_early_only_for_pickups,
+  is_fair_try, is_model_ready, is_next_placed_today, is_next_stack, is_next_weather,
+  is_placed_today, is_told_of_pickups, model_day, records_first_promises, went_out_dry,
+}
+import ./season { Season, StackRow }
 import ./stack { OrderId, StackId }
-import ./wood { Liters, Request }
+import ./wood { Liters }
 
 // An order has an event on the day that it's placed, and on each day that either book changes it.
 pub type Event = built(StackId) | covered(StackId) | order(OrderId, Outcome)
@@ -43,130 +52,40 @@ type Yards {
   journal: List<(Date, Event)> = [],
 }
 
+// rules.stet says what each of these claims means.
 pub fn play(season: Season) -> Replay {
-  claim if succeeds {
-    result.outcomes.size == season.orders.size and result.unreserved.size == season.stacks.size
-  }
+  // What's true of every stack and order when the season ends.
+  claim if succeeds { covers_season(result, season) }
+  claim if succeeds { accounts_for_each_liter(result, season) }
+  claim if succeeds { has_whole_and_dry_orders(result, season) }
+  claim if succeeds { heeds_cancellations(result, season) }
+  claim if succeeds { heeds_waits(result, season) }
+  claim if succeeds { is_early_only_for_pickups(result, season) }
+  claim if succeeds { records_first_promises(result) }
+  claim if succeeds { has_nothing_overdue(result, season) }
 
-  // No stack is promised for more liters than it holds, and the rest of it is left to sell.
-  claim if succeeds {
-    every at, row in season.stacks {
-      taken(current_of(result.outcomes), at) + result.unreserved[at] == row.stacked_liters
-    }
-  }
-
-  // A promised order has all of its wood, unless it's cancelled. If it went out, that wood was dry
-  // enough on the day.
-  claim if succeeds {
-    every order, row in season.orders {
-      if result.outcomes[order].current is some(booking) {
-        fills(booking, row.request(), season.stacks.size) and went_out_dry(booking, row.request())
-      }
-    }
-  }
-
-  // A cancelled order never goes out, and no other order is cancelled.
-  claim if succeeds {
-    every order, row in season.orders {
-      if result.outcomes[order].current is some(booking) { heeds_cancellation(booking, row) }
-    }
-  }
-
-  // No order goes out before the date first promised, except on the day of its own pickup.
-  claim if succeeds {
-    every order, row in season.orders {
-      if result.outcomes[order].current is some(booking) { is_early_only_for_pickup(booking, row) }
-    }
-  }
-
-  // Each day, both books send out wood, and are told of just that day's pickups.
-  claim if succeeds {
-    Ledger.send_due.calls.size == season.weather.size
-      and Legacy.deliver.calls.size == season.weather.size
-  }
-
-  claim before Ledger.send_due(ledger, pickups) {
-    ledger.book.outlook.today == model_day(season)
-      and are_pickups_on(pickups, season, model_day(season))
-  }
-
-  claim before Legacy.deliver(_, pickups) { are_pickups_on(pickups, season, model_day(season)) }
-
-  // An order that's willing to wait is never just refused, and stays listed for as long as it
-  // asked.
-  claim if succeeds {
-    every order, outcome in result.outcomes {
-      heeds_wait(outcome.wait, outcome.current is not none, season.orders[order])
-        and if outcome.wait is some(:until(last)) {
-          last > season.last and season.orders[order].cancelled is none
-        }
-    }
-  }
-
-  // Each order is put to the book on its own day, and again only while it's willing to wait. The
-  // book's answer is the date first promised.
-  claim before Ledger.place(ledger, _, _) {
-    season.orders.get(ledger.requests.size) is some(row)
-      and row.placed.day_number() == ledger.book.outlook.today
-  }
-
-  claim before Book.place(book, order, request) {
-    season.orders.get(order) is some(row)
-      and may_be_tried(row, book.outlook.today)
-      and request == row.request()
-  }
-
-  claim if succeeds {
-    every order, outcome in result.outcomes {
-      was_answered(order, outcome.current?.promised.day_number())
-    }
-  }
-
-  // Nobody is left waiting for a day that has come.
-  claim if succeeds {
-    every outcome in result.outcomes {
-      if outcome.current?.delivery is some(:expected(date)) { date > season.last }
-    }
-  }
-
-  // The module starts on the first day, and is given each day's weather in turn.
-  claim Legacy.open.calls.size <= 1
-  claim before Legacy.open(today) { today == season.first }
-  claim before Legacy.advance(_, weather) {
-    season.weather.get(Legacy.advance.calls.size) == weather
-  }
-
+  // Each day, both books send out wood, and the module is given the weather.
+  claim if succeeds { has_sent_out_on(season.weather.size) }
   claim if succeeds { Legacy.advance.calls.size == season.weather.size }
 
-  // It's told of each stack, roof and order as the files have it, and on its own day.
+  // The new book is told of each thing on its own day, with that day's moisture.
+  claim before read_outlook(_, _, today) { is_model_ready(season, today) }
+  claim before Ledger.place(ledger, _, _) { is_next_placed_today(ledger, season) }
+  claim before Book.place(book, order, request) { is_fair_try(book, season, order, request) }
+  claim before Ledger.send_due(ledger, pickups) { is_told_of_pickups(ledger, season, pickups) }
+
+  // The module starts on the first day, and is told of each thing as the files have it, on its day.
+  claim Legacy.open.calls.size <= 1
+  claim before Legacy.open(today) { today == season.first }
   claim before Legacy.build(_, species, liters, moisture) {
-    season.stacks.get(Legacy.build.calls.size) is some(row)
-      and row.built.day_number() == model_day(season)
-      and (species, liters, moisture) == (row.species, row.stacked_liters, row.moisture_percent)
+    is_next_stack(season, species, liters, moisture)
   }
 
-  claim before Legacy.cover(_, stack) {
-    season.stacks.get(stack) is some(row)
-      and row.covered is some(date)
-      and date.day_number() == model_day(season)
-  }
-
-  claim before Legacy.reserve(_, order, request) {
-    season.orders.get(order) is some(row)
-      and row.placed.day_number() == model_day(season)
-      and request == row.request()
-  }
-
-  claim before Legacy.cancel(_, order) {
-    season.orders.get(order) is some(row)
-      and row.cancelled is some(date)
-      and date.day_number() == model_day(season)
-  }
-
-  // So the moisture that the book gets for a day is that day's, with every stack and roof in place.
-  claim before read_outlook(_, _, today) {
-    today.day_number() == model_day(season) and has_told_of_stacks(season, today.day_number() + 1)
-  }
+  claim before Legacy.cover(_, stack) { is_covered_today(season, stack) }
+  claim before Legacy.cancel(_, order) { is_cancelled_today(season, order) }
+  claim before Legacy.reserve(_, order, request) { is_placed_today(season, order, request) }
+  claim before Legacy.deliver(_, pickups) { are_pickups_on(pickups, season, model_day(season)) }
+  claim before Legacy.advance(_, weather) { is_next_weather(season, weather) }
 
   var yards = Yards {
     legacy: OldYard.open(season.first),
@@ -180,7 +99,7 @@ pub fn play(season: Season) -> Replay {
     invariant has_orders_before(yards.ledger.requests, season, season.first.day_number() + at)
     invariant Legacy.advance.calls.size == at
       and Legacy.build.calls.size == yards.ledger.book.stacks.size
-    invariant Ledger.send_due.calls.size == at and Legacy.deliver.calls.size == at
+    invariant has_sent_out_on(at)
     invariant has_told_of_stacks(season, season.first.day_number() + at)
     invariant every order in 0..yards.ledger.requests.size {
       was_answered(order, first_day(yards.ledger, order))
@@ -225,101 +144,6 @@ pub fn play(season: Season) -> Replay {
   }
 }
 
-spec fn current_of(outcomes: [Outcome]) -> [Booking?] { outcomes.map(outcome => outcome.current) }
-
-spec fn wait_of(outcomes: [Outcome]) -> [Wait?] { outcomes.map(outcome => outcome.wait) }
-
-// Whether a delivery's wood suited the order, by what Python said of it on the day that it left.
-spec fn went_out_dry(booking: Booking, request: Request) -> Bool {
-  if booking.delivery is :made(date) {
-    any read_outlook returned outlook {
-      outlook.today == date.day_number() and is_dry(booking.lots, request, outlook)
-    }
-  }
-}
-
-spec fn is_early_only_for_pickup(booking: Booking, row: OrderRow) -> Bool {
-  if booking.delivery is :made(date) and date.day_number() < booking.promised.day_number() {
-    row.pickup is some(pickup) and pickup.day_number() == date.day_number()
-  }
-}
-
-// Whether a booking ends as its row says: cancelled on that day, unless it went out before.
-spec fn heeds_cancellation(booking: Booking, row: OrderRow) -> Bool {
-  match booking.delivery {
-    :cancelled(date) => row.cancelled == date
-    :made(date) => if row.cancelled is some(cancelled) {
-      date.day_number() < cancelled.day_number()
-    }
-    :expected(_) | :undated => row.cancelled is none
-  }
-}
-
-// Whether each cancellation before this day has been carried out.
-spec fn has_cancelled_before(ledger: Ledger, season: Season, day: Int) -> Bool {
-  every order, row in season.orders { has_heeded(ledger, order, row, day) }
-}
-
-spec fn has_heeded(ledger: Ledger, order: OrderId, row: OrderRow, day: Int) -> Bool {
-  (if ledger.closed.get(order) is some(some(booking)) { heeds_cancellation(booking, row) })
-    and if row.cancelled is some(date) and date.day_number() < day {
-      not ledger.book.promises.has(order) and ledger.waits.get(order) is not some(some(:until(_)))
-    }
-}
-
-// Whether an order has waited as its row says: until it was promised or cancelled, or its last day.
-spec fn heeds_wait(wait: Wait?, is_promised: Bool, row: OrderRow) -> Bool {
-  last = row.wait_until else return wait is none
-  match wait {
-    none => is_promised
-    some(:until(date)) => not is_promised and date == last
-    some(:left(date)) => not is_promised
-      and date.day_number() == min(last.day_number(), (row.cancelled else last).day_number())
-  }
-}
-
-// Whether each order has waited as its row says, and those on the list are willing to on this day.
-spec fn has_list_for(ledger: Ledger, season: Season, day: Int) -> Bool {
-  ledger.waits.size <= season.orders.size and every order, wait in ledger.waits {
-    heeds_wait(wait, first_day(ledger, order) is not none, season.orders[order])
-      and if wait is some(:until(last)) { last.day_number() >= day }
-  }
-}
-
-spec fn may_be_tried(row: OrderRow, day: Int) -> Bool {
-  row.placed.day_number() <= day <= (row.wait_until else row.placed).day_number()
-    and if row.cancelled is some(cancelled) { day < cancelled.day_number() }
-}
-
-// The day that the module has been brought to.
-spec fn model_day(season: Season) -> Int { season.first.day_number() + Legacy.advance.calls.size }
-
-// Whether the module has been told of each stack that was built or covered before this day.
-spec fn has_told_of_stacks(season: Season, day: Int) -> Bool {
-  every at, row in season.stacks {
-    (row.built.day_number() >= day or at < Legacy.build.calls.size)
-      and if row.covered is some(date) and date.day_number() < day {
-        Legacy.cover(stack: at) called
-      }
-  }
-}
-
-// Whether the book has just the stacks that were built before this day, each with its own size.
-spec fn has_stacks_before(ledger: Ledger, season: Season, day: Int) -> Bool {
-  ledger.book.stacks.size <= season.stacks.size
-    and (every at, row in season.stacks {
-      (at < ledger.book.stacks.size) == (row.built.day_number() < day)
-    })
-    and every at, stack in ledger.book.stacks { stack.built == season.stacks[at].stacked_liters }
-}
-
-// Whether these are just the orders that were placed before this day.
-spec fn has_orders_before(requests: [Request], season: Season, day: Int) -> Bool {
-  requests.size <= season.orders.size
-    and (every at, row in season.orders { (at < requests.size) == (row.placed.day_number() < day) })
-    and every at, request in requests { request == season.orders[at].request() }
-}
-
 fn Yards.build_and_cover(edit self, season: Season) {
   proved require has_stacks_before(@ledger, season, @today.day_number())
   claim if succeeds { has_stacks_before(@ledger, season, @today.day_number() + 1) }
@@ -352,19 +176,6 @@ fn Yards.build_and_cover(edit self, season: Season) {
   }
 }
 
-spec fn has_same_orders(before: Ledger, after: Ledger) -> Bool {
-  after.requests == before.requests
-    and after.closed == before.closed
-    and after.waits == before.waits
-    and identical(after.book.promises, before.book.promises)
-}
-
-spec fn has_covered(stacks: [StackRow], today: Date) -> Bool {
-  every at, row in stacks {
-    if row.covered == today { Legacy.cover(stack: at) called }
-  }
-}
-
 fn Yards.cancel_orders(edit self, season: Season) {
   proved require has_orders_before(@ledger.requests, season, @today.day_number())
   proved require has_cancelled_before(@ledger, season, @today.day_number())
@@ -389,16 +200,8 @@ fn Yards.cancel_orders(edit self, season: Season) {
   }
 }
 
-// Whether each order was first promised the same day in both, and nothing more has gone out.
-spec fn only_cancels(before: Ledger, after: Ledger) -> Bool {
-  is_same_day(before, after) and every order, closed in after.closed {
-    first_day(after, order) == first_day(before, order)
-      and (closed == before.closed[order] or closed?.delivery is some(:cancelled(_)))
-  }
-}
-
 // Each stack's own species, and what Python now says of its moisture.
-fn read_outlook(edit legacy: OldYard, stacks: [StackRow], today: Date) -> Outlook {
+pub fn read_outlook(edit legacy: OldYard, stacks: [StackRow], today: Date) -> Outlook {
   claim if succeeds {
     result.today == today.day_number() and result.stacks.size == stacks.size
   }
@@ -461,16 +264,6 @@ fn Yards.place_orders(edit self, season: Season) {
   }
 }
 
-// A new order never pushes back a date already promised to someone else, or moves their wood.
-spec fn only_adds_orders(before: Ledger, after: Ledger) -> Bool {
-  identical(after.book.outlook, before.book.outlook)
-    and same_wood(before.book.stacks, after.book.stacks)
-    and before.requests.is_prefix_of(after.requests)
-    and before.waits.is_prefix_of(after.waits)
-    and (every order, closed in after.closed { closed == (before.closed.get(order) else none) })
-    and every order in 0..before.requests.size { keeps_order(before.book, after.book, order) }
-}
-
 // The orders whose customers come for their wood today.
 fn pickups_on(season: Season, today: Date) -> List<OrderId> {
   claim are_pickups_on(result, season, today.day_number())
@@ -478,12 +271,6 @@ fn pickups_on(season: Season, today: Date) -> List<OrderId> {
   List<OrderId>
     .filled_by(season.orders.size, order => order)
     .filter(order => season.orders[order].pickup == today)
-}
-
-spec fn are_pickups_on(orders: [OrderId], season: Season, day: Int) -> Bool {
-  every order, row in season.orders {
-    orders.has(order) == (row.pickup is some(date) and date.day_number() == day)
-  }
 }
 
 fn Yards.note_changes(edit self) {

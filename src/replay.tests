@@ -1,8 +1,10 @@
 // These tests call the real Python module.
 import ./book { Lot }
+import ./booking { Booking }
 import ./drawn { SomeSeason }
 import ./drying_model { Pile }
 import ./old_yard { Reading }
+import ./season { OrderRow }
 import ./samples { april, august, july, june, may, september, wet }
 
 fn season_of(months: [Str], stacks: Str, orders: Str) -> Season {
