@@ -3,9 +3,10 @@ import ./book { Lot }
 import ./booking { Booking }
 import ./drawn { SomeSeason }
 import ./drying_model { Pile }
-import ./old_yard { Reading }
-import ./season { OrderRow }
+import ./old_yard { OldYard, Reading }
 import ./samples { april, august, july, june, may, september, wet }
+import ./season { OrderRow }
+import ./stack { StackId }
 
 fn season_of(months: [Str], stacks: Str, orders: Str) -> Season {
   Season.read(

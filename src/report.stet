@@ -2,7 +2,8 @@
 import printf
 import unicode
 import ./booking { Booking, Outcome, differs }
-import ./replay { Event, Replay }
+import ./day { Event }
+import ./replay { Replay }
 import ./season { OrderRow, Season }
 import ./stack { OrderId }
 import ./wood

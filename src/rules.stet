@@ -3,9 +3,10 @@
 import time { Date }
 import ./book { Book }
 import ./booking { Booking, Outcome, Wait }
+import ./day { read_outlook }
 import ./ledger { Ledger, fills, is_dry, taken, was_answered }
 import ./old_yard { Legacy, Weather }
-import ./replay { Replay, read_outlook }
+import ./replay { Replay }
 import ./season { OrderRow, Season }
 import ./stack { OrderId, StackId }
 import ./wood { Liters, Moisture, Request, Species }
