@@ -1,8 +1,10 @@
-// Reads a season from its three CSV files, and refuses one that makes no sense.
+// Reads a season from its three CSV files, and refuses one that makes no sense. sheet.stet turns
+// each file's text into rows.
 import csv
 import time { Date }
 import unicode
 import ./old_yard { Celsius, Humidity, Millimeters, Weather }
+import ./sheet { Layout }
 import ./wood { Liters, Measure, Moisture, Request, Species, Volume }
 
 // Python's dates run from the year 1 to 9999, and the module looks a year ahead.
@@ -86,7 +88,14 @@ spec fn has_valid_dates(row: OrderRow, first: Date, last: Date) -> Bool {
     and if row.pickup is some(pickup) { row.placed < pickup <= last }
 }
 
-pub type Input = weather | stacks | orders
+// The orders refuse an unknown column, since nothing else would show that an optional one is
+// misspelled.
+pub table Input | layout: Layout {
+  weather       | Layout { optional: [], unknown: :ignored }
+  stacks        | Layout { optional: [], unknown: :ignored }
+  orders        | Layout { optional: ["wait_until", "cancelled", "pickup"], unknown: :refused }
+}
+
 pub data BadInput { input: Input, message: Text }
 
 pub fn Season.read(weather: Str, stacks: Str, orders: Str) -> Season {
@@ -141,16 +150,13 @@ fn Season.read_orders(self, text: Str) -> List<OrderRow> {
   }
 
   var orders = List<OrderRow>()
-  for (line, row) in read_rows<OrderRow>(:orders, text, ["wait_until", "cancelled", "pickup"]) {
+  for (line, row) in read_rows<OrderRow>(:orders, text) {
     @check_has_weather(:orders, line, row.placed)
     if row.wanted is some(wanted) and wanted < row.placed {
       fail bad_line(:orders, line, "it's wanted before it's placed")
     }
 
-    if row.wait_until is some(last) and last <= row.placed {
-      fail bad_line(:orders, line, "wait_until: must be later than placed")
-    }
-
+    check_later(line, "wait_until", row.wait_until, row.placed)
     @check_later_in_season(line, "cancelled", row.cancelled, row.placed)
     @check_later_in_season(line, "pickup", row.pickup, row.placed)
     orders.push(row)
@@ -159,13 +165,15 @@ fn Season.read_orders(self, text: Str) -> List<OrderRow> {
   orders
 }
 
-fn Season.check_later_in_season(self, line: Int, column: Str, cell: Date?, placed: Date) {
-  date = cell else return
-  if date <= placed {
+fn check_later(line: Int, column: Str, cell: Date?, placed: Date) {
+  if cell is some(date) and date <= placed {
     fail bad_line(:orders, line, "{column}: must be later than placed")
   }
+}
 
-  if date > @last {
+fn Season.check_later_in_season(self, line: Int, column: Str, cell: Date?, placed: Date) {
+  check_later(line, column, cell, placed)
+  if cell is some(date) and date > @last {
     fail bad_line(:orders, line, "{column}: {@outside_weather(date)}")
   }
 }
@@ -178,75 +186,8 @@ fn Season.outside_weather(self, date: Date) -> Text {
   "{date} is outside the weather's days, {@first} to {@last}"
 }
 
-// Returns each row with the number of its line.
-fn read_rows<T: csv.Csv + Owned>(
-  input: Input,
-  text: Str,
-  optional_columns: [Str] = [],
-) -> List<(Int, T)> {
-  var rows = List<(Int, T)>()
-  strict = without_blank_rows(csv.repair(text, ',', csv.Leniency { trim_around_quotes: true }))
-  {
-    var reader = csv.named_reader(strict, ',')
-    reader.rename_columns(name => name.trim())
-
-    // Decoding would miss this in a file with no rows, such as the wrong file.
-    columns = csv.column_names<T>()
-    for column in columns {
-      if not reader.names.has(column) and not optional_columns.has(column) {
-        fail bad_line(input, 1, "there's no column named {column}")
-      }
-    }
-
-    options = csv.RecordOptions { allow_missing: optional_columns, trim_cells: true }
-    while reader.next() {
-      // Nothing else would show that an optional column of the orders is misspelled.
-      if input is :orders and unknown_column(reader.names, reader.row, columns) is some(column) {
-        fail bad_line(input, reader.line, "there's text in {column}")
-      }
-
-      rows.push((reader.line, reader.decode<T>(options)))
-    }
-  } catch e {
-    fail match e {
-      BadInput(bad) => bad
-      csv.ParseError(error) => bad_line(input, error.line, "{error.kind.message()}")
-      csv.RecordError(error) => bad_line(input, error.line, "{error.column}: {error.message}")
-    }
-  }
-
-  rows
-}
-
-const spaces = ascii_set(" \t")
-const commas_and_spaces = ascii_set(", \t")
-
-// Empties each row below the header that has only commas and spaces. The reader would refuse one of
-// the wrong width, but it skips an empty line, and still counts it.
-fn without_blank_rows(text: Str) -> Text {
-  var lines = List<Str>(), is_below_header = false, is_in_quotes = false
-  for line in text.split('\n') {
-    is_blank = line.trim_suffix("\r").trim_chars(commas_and_spaces).is_empty()
-    lines.push(if is_blank and is_below_header and not is_in_quotes { "" } else { line })
-    if not line.is_blank() { is_below_header = true }
-    if line.count("\"") % 2 == 1 { is_in_quotes = not is_in_quotes }
-  }
-
-  lines.join("\n")
-}
-
-// Describes the first column that's filled in this row, and is neither known nor marked with a #.
-fn unknown_column(names: [Text], row: [Text], known: [Text]) -> Text? {
-  for at, name in names {
-    if known.has(name) or name.starts_with("#") or row[at].trim_chars(spaces).is_empty() {
-      continue
-    }
-
-    if name.is_empty() { return "column {at + 1}, which has no name" }
-    return "an unknown column, named {name}"
-  }
-
-  none
+fn read_rows<T: csv.Csv + Owned>(input: Input, text: Str) -> List<(Int, T)> {
+  sheet.read<T>(text, input.layout) catch bad { fail bad_line(input, bad.line, bad.message) }
 }
 
 fn bad_line(input: Input, line: Int, message: Str) -> BadInput {

@@ -154,6 +154,19 @@ test "a blank row isn't skipped above the header, or if it has quotes" {
     == "orders: line 2: customer: can't be blank"
 }
 
+test "a row with only a # column filled isn't blank" {
+  orders = samples.orders_header_with("#note") + ",,,,,,,call first"
+  expect problem_with(weather_header + two_days, stacks_header, orders)
+    == "orders: line 2: customer: can't be blank"
+}
+
+test "two columns with no name are refused as a repeated name if they have the same spaces" {
+  weather = weather_header + two_days
+  expect problem_with(weather, stacks_header, samples.orders_header_with(",")) == "none"
+  expect problem_with(weather, stacks_header, samples.orders_header_with(" , "))
+    == "orders: line 1: two columns have the same name"
+}
+
 test "a damaged file is read or refused, and doesn't panic" (position: u8, byte: u8) {
   var row = copy "\"Mari\",2026-05-01,birch,1000,loose,20.5,2026-10-01\n".bytes
   row[Int(position) % row.size] = byte
