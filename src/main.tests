@@ -1,50 +1,29 @@
 // These tests run the real main, and the real Python module, on a simulated machine.
 import server/scenarios { CommandResult, run_command, start_command }
 import ./old_yard { Legacy }
-import ./samples { april, august, july, june, may, september, wet }
+import ./samples {
+  april, august, cloudburst, downpour, dry_stack, july, june, mari_and_ulo, may, open_and_shed,
+  orders_header, orders_header_with, september, stacks_header, weather_by_month, weather_from_june,
+  weather_header, wet,
+}
 
-const downpour = "10,100,40"
-const cloudburst = "12.0,100,40"
 const all_files = "weather stacks orders"
-const stacks = "Open,birch,2026-04-01,5000,45,\nShed,birch,2026-04-01,5000,45,2026-05-01"
-const orders = """
-  Mari,2026-04-02,birch,3000,stacked,20,2026-08-15
-  Ülo,2026-04-03,birch,1000,loose,30,2026-06-01
-  """
 
-fn with_season(july_weather: Str, order_rows: Str, scene: fn()) {
-  weather_file = samples.weather_by_month([april, may, june, july_weather, august])
-  with_files(
-    weather_file,
-    samples.stacks_header + stacks,
-    samples.orders_header + order_rows,
-    scene,
-  )
-}
-
-fn june_weather(days: [Str]) -> Text {
-  var file = copy samples.weather_header
-  for at, weather in days { file.add("2026-06-0{at + 1},{weather}\n") }
-  file
-}
-
-// A season of a few days from June 1, whose orders have these optional columns.
-fn in_june(days: [Str], stack_rows: Str, columns: Str, order_rows: Str, scene: fn()) {
-  orders_file = samples.orders_header_with(columns) + order_rows
-  with_files(june_weather(days), samples.stacks_header + stack_rows, orders_file, scene)
-}
-
-fn with_files(weather_file: Str, stacks_file: Str, orders_file: Str, scene: fn()) {
+// Runs a scene on a machine that has the command, and these three files.
+fn with_files(weather: Str, stacks: Str, orders: Str, scene: fn()) {
   files: [(Str, [u8])] = [
-    ("weather", weather_file.bytes),
-    ("stacks", stacks_file.bytes),
-    ("orders", orders_file.bytes),
+    ("weather", weather.bytes),
+    ("stacks", stacks.bytes),
+    ("orders", orders.bytes),
   ]
   scenarios.run(main, autostart: false, files: files, scene)
 }
 
 test "nobody is listed when the books agree" with scenarios {
-  with_season(july, orders, () => {
+  weather = weather_by_month([april, may, june, july, august])
+  stacks = stacks_header + open_and_shed
+  orders = orders_header + mari_and_ulo
+  with_files(weather, stacks, orders, () => {
     stdout = """
       Orders that differ from 2026-04-01 to 2026-08-31: 0 of 2
 
@@ -58,7 +37,10 @@ test "nobody is listed when the books agree" with scenarios {
 }
 
 test "a wet July lists the customer who was moved, and not the other" with scenarios {
-  with_season(wet, orders, () => {
+  weather = weather_by_month([april, may, june, wet, august])
+  stacks = stacks_header + open_and_shed
+  orders = orders_header + mari_and_ulo
+  with_files(weather, stacks, orders, () => {
     stdout = """
       Orders that differ from 2026-04-01 to 2026-08-31: 1 of 2
 
@@ -77,11 +59,13 @@ test "a wet July lists the customer who was moved, and not the other" with scena
 }
 
 test "a customer's orders are listed together, and a name can't forge a line" with scenarios {
-  rows = """
+  weather = weather_by_month([april, may, june, july, august])
+  stacks = stacks_header + open_and_shed
+  orders = orders_header + """
     "Mari\nTamm",2026-04-02,birch,6000,stacked,30,2026-09-10
     "MARI\nTAMM",2026-04-03,birch,6000,loose,30,2026-09-11
     """
-  with_season(july, rows, () => {
+  with_files(weather, stacks, orders, () => {
     stdout = """
       Orders that differ from 2026-04-01 to 2026-08-31: 2 of 2
 
@@ -101,7 +85,10 @@ test "a customer's orders are listed together, and a name can't forge a line" wi
 }
 
 test "the journal tells each change, ahead of the same report" with scenarios {
-  with_season(july, "Mari,2026-04-02,birch,3000,loose,20,2026-08-15", () => {
+  weather = weather_by_month([april, may, june, july, august])
+  stacks = stacks_header + open_and_shed
+  orders = orders_header + "Mari,2026-04-02,birch,3000,loose,20,2026-08-15"
+  with_files(weather, stacks, orders, () => {
     journal = """
       2026-04-01 Open is built: 5000 l of birch at 45.0%
       2026-04-01 Shed is built: 5000 l of birch at 45.0%
@@ -119,7 +106,10 @@ test "the journal tells each change, ahead of the same report" with scenarios {
 }
 
 test "bad input exits with 2, and says where" with scenarios {
-  with_season(july, "Mari,2026-04-02,birch,0,loose,20,", () => {
+  weather = weather_by_month([april, may, june, july, august])
+  stacks = stacks_header + open_and_shed
+  orders = orders_header + "Mari,2026-04-02,birch,0,loose,20,"
+  with_files(weather, stacks, orders, () => {
     expect run_command(all_files) == CommandResult {
       exit_code: 2,
       stderr: "firewood: the orders file: line 2: liters: must be at least 1\n",
@@ -132,7 +122,10 @@ test "bad input exits with 2, and says where" with scenarios {
 }
 
 test "a failure in Python exits with 1, and prints no report" with scenarios {
-  with_season(july, orders, () => {
+  weather = weather_by_month([april, may, june, july, august])
+  stacks = stacks_header + open_and_shed
+  orders = orders_header + mari_and_ulo
+  with_files(weather, stacks, orders, () => {
     Legacy.forecast.answer_next(glue.LibraryError { message: "oops" })
     expect run_command(all_files)
       == CommandResult { exit_code: 1, stderr: "firewood: the Python module failed: oops\n" }
@@ -140,7 +133,10 @@ test "a failure in Python exits with 1, and prints no report" with scenarios {
 }
 
 test "lost output exits with 3" with scenarios {
-  with_season(july, orders, () => {
+  weather = weather_by_month([april, may, june, july, august])
+  stacks = stacks_header + open_and_shed
+  orders = orders_header + mari_and_ulo
+  with_files(weather, stacks, orders, () => {
     process = start_command(all_files)
     process.close_output()
     expect process.wait_for_exit(1m) == 3
@@ -149,15 +145,16 @@ test "lost output exits with 3" with scenarios {
 
 test "a cancellation frees wood that day, and changes nothing once it's delivered or refused"
     with scenarios {
-  stack_rows = "B1,birch,2026-06-01,6000,18,2026-06-01"
-  order_rows = """
+  weather = weather_from_june([june, june, june, june, june, june])
+  stacks = stacks_header + "B1,birch,2026-06-01,6000,18,2026-06-01"
+  orders = orders_header_with("cancelled") + """
     Mari,2026-06-01,birch,6000,loose,20.0,2026-06-03,2026-06-03
     Jaan,2026-06-01,birch,1000,stacked,20.0,2026-06-02,2026-06-03
     Peeter,2026-06-01,birch,9000,stacked,20.0,,2026-06-02
     Kadri,2026-06-01,birch,1000,stacked,20.0,2026-09-01,2026-06-02
     Liis,2026-06-03,birch,5000,stacked,20.0,2026-06-05,
     """
-  in_june([june, june, june, june, june, june], stack_rows, "cancelled", order_rows, () => {
+  with_files(weather, stacks, orders, () => {
     stdout = """
       2026-06-01 B1 is built: 6000 l of birch at 18.0%
       2026-06-01 B1 is moved under cover
@@ -204,22 +201,25 @@ test "a cancellation frees wood that day, and changes nothing once it's delivere
 }
 
 test "a cancellation after the season is bad input" with scenarios {
-  stack_rows = "B1,birch,2026-06-01,3000,18,2026-06-01"
-  order_rows = "Mari,2026-06-02,birch,1000,stacked,20.0,2026-06-30,2026-06-04"
-  in_june([june, june, june], stack_rows, "cancelled", order_rows, () => {
+  weather = weather_from_june([june, june, june])
+  stacks = stacks_header + "B1,birch,2026-06-01,3000,18,2026-06-01"
+  orders = orders_header_with("cancelled")
+    + "Mari,2026-06-02,birch,1000,stacked,20.0,2026-06-30,2026-06-04"
+  with_files(weather, stacks, orders, () => {
     stderr = "firewood: the orders file: line 2: cancelled: 2026-06-04 is outside the weather's days, 2026-06-01 to 2026-06-03\n"
     expect run_command(all_files) == CommandResult { exit_code: 2, stderr }
   })
 }
 
 test "a listed order gets a new stack ahead of that day's orders" with scenarios {
-  stack_rows = "B1,birch,2026-06-03,5000,18,2026-06-03"
-  order_rows = """
+  weather = weather_from_june([june, june, june, june, june])
+  stacks = stacks_header + "B1,birch,2026-06-03,5000,18,2026-06-03"
+  orders = orders_header_with("wait_until") + """
     Mari,2026-06-01,birch,6000,loose,20.0,,2026-06-30
     Peeter,2026-06-01,birch,1000,stacked,20.0,,
     Jaan,2026-06-03,birch,4000,stacked,20.0,,
     """
-  in_june([june, june, june, june, june], stack_rows, "wait_until", order_rows, () => {
+  with_files(weather, stacks, orders, () => {
     stdout = """
       2026-06-01 Mari, 6000 l of loose birch at up to 20.0%
           old: refused
@@ -258,8 +258,9 @@ test "a listed order gets a new stack ahead of that day's orders" with scenarios
 
 test "the list is tried in the order placed, up to each order's last day, and the rest are reported"
     with scenarios {
-  stack_rows = "B1,birch,2026-06-04,5000,18,2026-06-04"
-  order_rows = """
+  weather = weather_from_june([june, june, june, june, june, june])
+  stacks = stacks_header + "B1,birch,2026-06-04,5000,18,2026-06-04"
+  orders = orders_header_with("wait_until") + """
     Aino,2026-06-01,birch,1000,stacked,20.0,,2026-06-03
     Saun,2026-06-01,birch,8000,stacked,20.0,,2026-08-31
     Mari,2026-06-02,birch,3000,stacked,20.0,2026-09-01,2026-06-04
@@ -267,7 +268,7 @@ test "the list is tried in the order placed, up to each order's last day, and th
     Liis,2026-06-03,birch,1500,loose,20.0,,2026-06-07
     Ülo,2026-06-03,alder,500,stacked,20.0,,2026-06-07
     """
-  in_june([june, june, june, june, june, june], stack_rows, "wait_until", order_rows, () => {
+  with_files(weather, stacks, orders, () => {
     stdout = """
       Orders that differ from 2026-06-01 to 2026-06-06: 2 of 6
 
@@ -294,97 +295,94 @@ test "the list is tried in the order placed, up to each order's last day, and th
 }
 
 test "an order can't wait until the day that it's placed" with scenarios {
-  stack_rows = "B1,birch,2026-06-01,3000,18,2026-06-01"
-  order_rows = "Mari,2026-06-02,birch,1000,stacked,20.0,,2026-06-02"
-  in_june([june, june, june], stack_rows, "wait_until", order_rows, () => {
+  weather = weather_from_june([june, june, june])
+  stacks = stacks_header + "B1,birch,2026-06-01,3000,18,2026-06-01"
+  orders = orders_header_with("wait_until") + "Mari,2026-06-02,birch,1000,stacked,20.0,,2026-06-02"
+  with_files(weather, stacks, orders, () => {
     stderr = "firewood: the orders file: line 2: wait_until: must be later than placed\n"
     expect run_command(all_files) == CommandResult { exit_code: 2, stderr }
   })
 }
 
 test "cancelled wood goes to a delayed order, then the list, and then a new order" with scenarios {
-  stack_rows = """
+  weather = weather_from_june([june, downpour, june, june, june, june])
+  stacks = stacks_header + """
     Shed,birch,2026-06-01,4000,17,2026-06-01
     Open,birch,2026-06-01,2000,20,
     """
-  order_rows = """
+  orders = orders_header_with("wait_until,cancelled") + """
     Kadri,2026-06-01,birch,4000,stacked,20.0,2026-09-01,,2026-06-04
     Mari,2026-06-01,birch,2000,stacked,20.0,2026-06-04,,
     Jaan,2026-06-02,birch,2000,stacked,20.0,,2026-06-30,
     Liis,2026-06-04,birch,2000,stacked,20.0,,,
     """
-  in_june(
-    [june, downpour, june, june, june, june],
-    stack_rows,
-    "wait_until,cancelled",
-    order_rows,
-    () => {
-      stdout = """
-        2026-06-01 Shed is built: 4000 l of birch at 17.0%
-        2026-06-01 Shed is moved under cover
-        2026-06-01 Open is built: 2000 l of birch at 20.0%
-        2026-06-01 Kadri, 4000 l of stacked birch at up to 20.0%
-            old: promised 2026-09-01, expected 2026-09-01, from Shed (4000 l)
-            new: promised 2026-09-01, expected 2026-09-01, from Shed (4000 l)
-        2026-06-01 Mari, 2000 l of stacked birch at up to 20.0%
-            old: promised 2026-06-04, expected 2026-06-04, from Open (2000 l)
-            new: promised 2026-06-04, expected 2026-06-04, from Open (2000 l)
-        2026-06-02 Jaan, 2000 l of stacked birch at up to 20.0%
-            old: refused
-            new: on the waiting list until 2026-06-30
-        2026-06-03 Mari, 2000 l of stacked birch at up to 20.0%
-            old: promised 2026-06-04, expected 2026-06-04, from Open (2000 l)
-            new: promised 2026-06-04, expected 2026-06-09, from Open (2000 l)
-        2026-06-04 Kadri, 4000 l of stacked birch at up to 20.0%
-            old: promised 2026-09-01, cancelled 2026-06-04
-            new: promised 2026-09-01, cancelled 2026-06-04
-        2026-06-04 Mari, 2000 l of stacked birch at up to 20.0%
-            old: promised 2026-06-04, waiting with no date, from Open (2000 l)
-            new: promised 2026-06-04, delivered 2026-06-04, from Shed (2000 l)
-        2026-06-04 Jaan, 2000 l of stacked birch at up to 20.0%
-            old: refused
-            new: promised 2026-06-04, delivered 2026-06-04, from Shed (2000 l)
-        2026-06-04 Liis, 2000 l of stacked birch at up to 20.0%
-            old: promised 2026-06-04, delivered 2026-06-04, from Shed (2000 l)
-            new: promised 2026-06-09, expected 2026-06-09, from Open (2000 l)
+  with_files(weather, stacks, orders, () => {
+    stdout = """
+      2026-06-01 Shed is built: 4000 l of birch at 17.0%
+      2026-06-01 Shed is moved under cover
+      2026-06-01 Open is built: 2000 l of birch at 20.0%
+      2026-06-01 Kadri, 4000 l of stacked birch at up to 20.0%
+          old: promised 2026-09-01, expected 2026-09-01, from Shed (4000 l)
+          new: promised 2026-09-01, expected 2026-09-01, from Shed (4000 l)
+      2026-06-01 Mari, 2000 l of stacked birch at up to 20.0%
+          old: promised 2026-06-04, expected 2026-06-04, from Open (2000 l)
+          new: promised 2026-06-04, expected 2026-06-04, from Open (2000 l)
+      2026-06-02 Jaan, 2000 l of stacked birch at up to 20.0%
+          old: refused
+          new: on the waiting list until 2026-06-30
+      2026-06-03 Mari, 2000 l of stacked birch at up to 20.0%
+          old: promised 2026-06-04, expected 2026-06-04, from Open (2000 l)
+          new: promised 2026-06-04, expected 2026-06-09, from Open (2000 l)
+      2026-06-04 Kadri, 4000 l of stacked birch at up to 20.0%
+          old: promised 2026-09-01, cancelled 2026-06-04
+          new: promised 2026-09-01, cancelled 2026-06-04
+      2026-06-04 Mari, 2000 l of stacked birch at up to 20.0%
+          old: promised 2026-06-04, waiting with no date, from Open (2000 l)
+          new: promised 2026-06-04, delivered 2026-06-04, from Shed (2000 l)
+      2026-06-04 Jaan, 2000 l of stacked birch at up to 20.0%
+          old: refused
+          new: promised 2026-06-04, delivered 2026-06-04, from Shed (2000 l)
+      2026-06-04 Liis, 2000 l of stacked birch at up to 20.0%
+          old: promised 2026-06-04, delivered 2026-06-04, from Shed (2000 l)
+          new: promised 2026-06-09, expected 2026-06-09, from Open (2000 l)
 
-        Orders that differ from 2026-06-01 to 2026-06-06: 3 of 4
+      Orders that differ from 2026-06-01 to 2026-06-06: 3 of 4
 
-        Mari
-          Ordered 2026-06-01, 2000 l of stacked birch at up to 20.0%: dates and stacks differ
-            old: promised 2026-06-04, waiting with no date, from Open (2000 l)
-            new: promised 2026-06-04, delivered 2026-06-04, from Shed (2000 l)
+      Mari
+        Ordered 2026-06-01, 2000 l of stacked birch at up to 20.0%: dates and stacks differ
+          old: promised 2026-06-04, waiting with no date, from Open (2000 l)
+          new: promised 2026-06-04, delivered 2026-06-04, from Shed (2000 l)
 
-        Jaan
-          Ordered 2026-06-02, 2000 l of stacked birch at up to 20.0%: dates and stacks differ
-            old: refused
-            new: promised 2026-06-04, delivered 2026-06-04, from Shed (2000 l)
+      Jaan
+        Ordered 2026-06-02, 2000 l of stacked birch at up to 20.0%: dates and stacks differ
+          old: refused
+          new: promised 2026-06-04, delivered 2026-06-04, from Shed (2000 l)
 
-        Liis
-          Ordered 2026-06-04, 2000 l of stacked birch at up to 20.0%: dates and stacks differ
-            old: promised 2026-06-04, delivered 2026-06-04, from Shed (2000 l)
-            new: promised 2026-06-09, expected 2026-06-09, from Open (2000 l)
+      Liis
+        Ordered 2026-06-04, 2000 l of stacked birch at up to 20.0%: dates and stacks differ
+          old: promised 2026-06-04, delivered 2026-06-04, from Shed (2000 l)
+          new: promised 2026-06-09, expected 2026-06-09, from Open (2000 l)
 
-        No wood is left to sell.
+      No wood is left to sell.
 
-        """
-      expect run_command("--journal {all_files}") == CommandResult { stdout }
-    },
-  )
+      """
+    expect run_command("--journal {all_files}") == CommandResult { stdout }
+  })
 }
 
 test "an order from the list can't move one that was placed later but promised first"
     with scenarios {
-  stack_rows = """
+  weather = weather_from_june([june, june, june, downpour, june, june])
+  stacks = stacks_header + """
     Shed,birch,2026-06-01,3000,17,2026-06-01
     Open,birch,2026-06-03,3000,20,
     Roof,birch,2026-06-03,2000,17,2026-06-03
     """
-  order_rows = """
+  orders = orders_header_with("wait_until") + """
     Mari,2026-06-01,birch,5000,stacked,20.0,2026-06-06,2026-06-04
     Jaan,2026-06-02,birch,3000,stacked,20.0,2026-09-01,
     """
-  in_june([june, june, june, downpour, june, june], stack_rows, "wait_until", order_rows, () => {
+  with_files(weather, stacks, orders, () => {
     stdout = """
       2026-06-01 Shed is built: 3000 l of birch at 17.0%
       2026-06-01 Shed is moved under cover
@@ -420,16 +418,17 @@ test "an order from the list can't move one that was placed later but promised f
 
 test "a roof or a day's more forecast can promise a listed order, unless it's cancelled"
     with scenarios {
-  stack_rows = """
+  weather = weather_from_june([june, june, june, june, june])
+  stacks = stacks_header + """
     B1,birch,2026-06-01,3000,18,2026-06-01
     A1,alder,2026-06-01,3000,30,2026-06-03
     """
-  order_rows = """
+  orders = orders_header_with("wait_until,cancelled") + """
     Mari,2026-06-01,birch,2000,stacked,22.0,2027-06-05,2026-06-30,
     Jaan,2026-06-01,alder,3000,stacked,15.5,,2026-06-30,2026-06-03
     Liis,2026-06-02,alder,3000,stacked,15.5,,2026-06-30,
     """
-  in_june([june, june, june, june, june], stack_rows, "wait_until,cancelled", order_rows, () => {
+  with_files(weather, stacks, orders, () => {
     stdout = """
       2026-06-01 B1 is built: 3000 l of birch at 18.0%
       2026-06-01 B1 is moved under cover
@@ -476,13 +475,14 @@ test "a roof or a day's more forecast can promise a listed order, unless it's ca
 
 test "the report tells of an order that only the old module took, and that left the list"
     with scenarios {
-  stack_rows = "B1,birch,2026-06-01,1000,18,2026-06-01"
-  order_rows = """
+  weather = weather_from_june([june, june, june, june])
+  stacks = stacks_header + "B1,birch,2026-06-01,1000,18,2026-06-01"
+  orders = orders_header_with("wait_until,cancelled") + """
     Mari,2026-06-01,birch,1500,loose,20,2026-09-01,,2026-06-04
     Jaan,2026-06-01,birch,1000,stacked,20,2026-09-01,2026-06-02,2026-06-03
     "Ülo\nSaar",2026-06-02,alder,1,loose,20,,2026-06-05,
     """
-  in_june([june, june, june, june], stack_rows, "wait_until,cancelled", order_rows, () => {
+  with_files(weather, stacks, orders, () => {
     stdout = """
       Orders that differ from 2026-06-01 to 2026-06-04: 2 of 3
 
@@ -508,12 +508,13 @@ test "the report tells of an order that only the old module took, and that left 
 }
 
 test "an order that's picked up goes out that day, and not again on its date" with scenarios {
-  stack_rows = "B1,birch,2026-06-01,9000,18,2026-06-01"
-  order_rows = """
+  weather = weather_from_june([june, june, june, june, june, june])
+  stacks = stacks_header + dry_stack
+  orders = orders_header_with("pickup") + """
     Mari,2026-06-01,birch,6000,loose,20.0,2026-06-05,2026-06-03
     Jaan,2026-06-02,birch,2000,stacked,20.0,2026-09-01,
     """
-  in_june([june, june, june, june, june, june], stack_rows, "pickup", order_rows, () => {
+  with_files(weather, stacks, orders, () => {
     stdout = """
       2026-06-01 B1 is built: 9000 l of birch at 18.0%
       2026-06-01 B1 is moved under cover
@@ -538,15 +539,16 @@ test "an order that's picked up goes out that day, and not again on its date" wi
 }
 
 test "a pickup takes each book's own wood, and is compared like any delivery" with scenarios {
-  stack_rows = """
+  weather = weather_from_june([june, june, june, june])
+  stacks = stacks_header + """
     B1,birch,2026-06-01,3000,18,2026-06-01
     B2,birch,2026-06-01,3000,17,2026-06-01
     """
-  order_rows = """
+  orders = orders_header_with("pickup") + """
     Liis,2026-06-01,birch,5000,stacked,20.0,2026-09-01,2026-06-04
     Jaan,2026-06-02,birch,1000,stacked,20.0,2026-09-01,2026-06-03
     """
-  in_june([june, june, june, june], stack_rows, "pickup", order_rows, () => {
+  with_files(weather, stacks, orders, () => {
     stdout = """
       Orders that differ from 2026-06-01 to 2026-06-04: 2 of 2
 
@@ -568,15 +570,16 @@ test "a pickup takes each book's own wood, and is compared like any delivery" wi
 }
 
 test "a cancellation comes before that day's pickup, and no order goes out twice" with scenarios {
-  stack_rows = "B1,birch,2026-06-01,9000,18,2026-06-01"
-  order_rows = """
+  weather = weather_from_june([june, june, june, june, june])
+  stacks = stacks_header + dry_stack
+  orders = orders_header_with("cancelled,pickup") + """
     Aino,2026-06-01,birch,1000,stacked,20.0,2026-06-03,,2026-06-03
     Peeter,2026-06-01,birch,1000,stacked,20.0,2026-06-02,,2026-06-04
     Mari,2026-06-01,birch,2000,stacked,20.0,2026-09-01,2026-06-04,2026-06-03
     Jaan,2026-06-01,birch,1500,stacked,20.0,2026-09-01,2026-06-03,2026-06-03
     Kadri,2026-06-01,birch,500,stacked,20.0,2026-09-01,2026-06-02,2026-06-05
     """
-  in_june([june, june, june, june, june], stack_rows, "cancelled,pickup", order_rows, () => {
+  with_files(weather, stacks, orders, () => {
     stdout = """
       2026-06-01 B1 is built: 9000 l of birch at 18.0%
       2026-06-01 B1 is moved under cover
@@ -623,13 +626,14 @@ test "a cancellation comes before that day's pickup, and no order goes out twice
 
 test "a listed order can be picked up on the day that it's promised, but not before"
     with scenarios {
-  stack_rows = "A1,alder,2026-06-03,6000,18,2026-06-03"
-  order_rows = """
+  weather = weather_from_june([june, june, june, june, june])
+  stacks = stacks_header + "A1,alder,2026-06-03,6000,18,2026-06-03"
+  orders = orders_header_with("wait_until,pickup") + """
     Mari,2026-06-01,alder,2000,stacked,20.0,2026-09-01,2026-06-30,2026-06-02
     Jaan,2026-06-01,alder,2000,stacked,20.0,2026-09-01,2026-06-30,2026-06-03
     Saun,2026-06-01,alder,8000,stacked,20.0,,2026-06-30,2026-06-04
     """
-  in_june([june, june, june, june, june], stack_rows, "wait_until,pickup", order_rows, () => {
+  with_files(weather, stacks, orders, () => {
     stdout = """
       2026-06-01 Mari, 2000 l of stacked alder at up to 20.0%
           old: refused
@@ -677,9 +681,11 @@ test "a pickup on the day of the order, or after the season, is bad input" with 
     ("2026-06-02", "must be later than placed"),
     ("2026-06-04", "2026-06-04 is outside the weather's days, 2026-06-01 to 2026-06-03"),
   )
-  stack_rows = "B1,birch,2026-06-01,3000,18,2026-06-01"
-  order_rows = "Mari,2026-06-02,birch,1000,stacked,20.0,2026-06-30,{pickup}"
-  in_june([june, june, june], stack_rows, "pickup", order_rows, () => {
+  weather = weather_from_june([june, june, june])
+  stacks = stacks_header + "B1,birch,2026-06-01,3000,18,2026-06-01"
+  orders =
+    orders_header_with("pickup") + "Mari,2026-06-02,birch,1000,stacked,20.0,2026-06-30,{pickup}"
+  with_files(weather, stacks, orders, () => {
     stderr = "firewood: the orders file: line 2: pickup: {problem}\n"
     expect run_command(all_files) == CommandResult { exit_code: 2, stderr }
   })
@@ -687,15 +693,16 @@ test "a pickup on the day of the order, or after the season, is bad input" with 
 
 test "a book whose wood is too wet on the day of a pickup keeps the order as it was"
     with scenarios {
-  stack_rows = """
+  weather = weather_from_june([june, june, june, june])
+  stacks = stacks_header + """
     Shed,birch,2026-06-01,1000,17,2026-06-01
     Open,birch,2026-06-01,5000,30,
     """
-  order_rows = """
+  orders = orders_header_with("pickup") + """
     Mari,2026-06-01,birch,1500,loose,20.0,2026-09-01,2026-06-02
     Jaan,2026-06-01,birch,1000,stacked,29.5,2026-06-04,2026-06-02
     """
-  in_june([june, june, june, june], stack_rows, "pickup", order_rows, () => {
+  with_files(weather, stacks, orders, () => {
     stdout = """
       2026-06-01 Shed is built: 1000 l of birch at 17.0%
       2026-06-01 Shed is moved under cover
@@ -742,19 +749,19 @@ test "a book whose wood is too wet on the day of a pickup keeps the order as it 
 
 test "pickups that are turned away are listed in the order placed, whatever happens later"
     with scenarios {
-  stack_rows = """
+  weather = weather_from_june([june, june, june, june, june])
+  stacks = stacks_header + """
     Green,birch,2026-06-01,6000,30,
     G2,birch,2026-06-01,2000,30,
     Shed,birch,2026-06-01,2000,18,2026-06-01
     """
-  order_rows = """
+  orders = orders_header_with("wait_until,cancelled,pickup") + """
     Mari,2026-06-01,birch,2000,stacked,20.0,2026-09-01,,,2026-06-04
     Jaan,2026-06-01,birch,2000,stacked,20.0,,,,2026-06-03
     Liis,2026-06-02,birch,5000,stacked,20.0,2026-09-01,,2026-06-05,2026-06-03
     Saun,2026-06-02,birch,8000,stacked,20.0,,2026-06-30,,2026-06-04
     """
-  columns = "wait_until,cancelled,pickup"
-  in_june([june, june, june, june, june], stack_rows, columns, order_rows, () => {
+  with_files(weather, stacks, orders, () => {
     stdout = """
       Orders that differ from 2026-06-01 to 2026-06-05: 2 of 4
 
@@ -785,12 +792,13 @@ test "pickups that are turned away are listed in the order placed, whatever happ
   })
 }
 
-const dry_stack = "B1,birch,2026-06-01,9000,18,2026-06-01"
-
 test "a misspelled column of the orders is bad input" with scenarios {
   column = each("Cancelled", "canceled", "pick_up")
-  order_rows = "Mari,2026-06-01,birch,6000,loose,20.0,2026-09-01,2026-06-04"
-  in_june([june, june, june, june], dry_stack, column, order_rows, () => {
+  weather = weather_from_june([june, june, june, june])
+  stacks = stacks_header + dry_stack
+  orders =
+    orders_header_with(column) + "Mari,2026-06-01,birch,6000,loose,20.0,2026-09-01,2026-06-04"
+  with_files(weather, stacks, orders, () => {
     stderr =
       "firewood: the orders file: line 2: there's text in an unknown column, named {column}\n"
     expect run_command(all_files) == CommandResult { exit_code: 2, stderr }
@@ -799,12 +807,12 @@ test "a misspelled column of the orders is bad input" with scenarios {
 
 test "the yard's own columns, empty ones and the other files' extra ones are ignored"
     with scenarios {
-  var weather_file = "date,temperature_c,humidity_percent,rain_mm,wind\n"
-  for day in 1..=4 { weather_file.add("2026-06-0{day},{june},3\n") }
-  stacks_file = "{samples.stacks_header.trim_end()},place\n{dry_stack},north\n"
-  orders_file = samples.orders_header_with("cancelled,#phone,note,")
+  var weather = "date,temperature_c,humidity_percent,rain_mm,wind\n"
+  for day in 1..=4 { weather.add("2026-06-0{day},{june},3\n") }
+  stacks = "{stacks_header.trim_end()},place\n{dry_stack},north\n"
+  orders = orders_header_with("cancelled,#phone,note,")
     + "Mari,2026-06-01,birch,6000,loose,20.0,2026-09-01,2026-06-04,555 0101, ,\n"
-  with_files(weather_file, stacks_file, orders_file, () => {
+  with_files(weather, stacks, orders, () => {
     stdout = """
       Orders that differ from 2026-06-01 to 2026-06-04: 0 of 1
 
@@ -816,16 +824,15 @@ test "the yard's own columns, empty ones and the other files' extra ones are ign
   })
 }
 
-const two_days = "{samples.weather_header}2026-06-01,{june}\n2026-06-02,{june}\n"
-
 test "spaces beside a quoted cell are ignored" with scenarios {
-  stacks_file = "{samples.stacks_header} \"B1\" ,birch,2026-06-01,9000,18,2026-06-01\n"
-  orders_file = """
+  weather = weather_from_june([june, june])
+  stacks = "{stacks_header} \"B1\" ,birch,2026-06-01,9000,18,2026-06-01\n"
+  orders = """
     customer, "placed" , species, liters, measure, max_moisture_percent, wanted
     Mari, 2026-06-01, birch, 6000, "loose", 20.0,\u{20}
      "Kask, Jaan" , 2026-06-02, birch, 5000, stacked, 20.0,\u{20}
     """
-  with_files(two_days, stacks_file, orders_file, () => {
+  with_files(weather, stacks, orders, () => {
     stdout = """
       Orders that differ from 2026-06-01 to 2026-06-02: 1 of 2
 
@@ -842,16 +849,16 @@ test "spaces beside a quoted cell are ignored" with scenarios {
 }
 
 test "a spreadsheet's blank rows are skipped" with scenarios {
-  weather_file = "{samples.weather_header}2026-06-01,{june}\n,,,\n2026-06-02,{june}\n"
-  stacks_file = "{samples.stacks_header}{dry_stack}\n,,,,,\n  \n"
-  order_rows = """
+  weather = "{weather_header}2026-06-01,{june}\n,,,\n2026-06-02,{june}\n"
+  stacks = "{stacks_header}{dry_stack}\n,,,,,\n  \n"
+  orders = orders_header + """
     Mari,2026-06-01,birch,6000,loose,20.0,
     ,,,,,,
      , ,
     Jaan,2026-06-02,birch,5000,stacked,20.0,
     ,,,,,,
     """
-  with_files(weather_file, stacks_file, samples.orders_header + order_rows, () => {
+  with_files(weather, stacks, orders, () => {
     stdout = """
       Orders that differ from 2026-06-01 to 2026-06-02: 1 of 2
 
@@ -868,37 +875,32 @@ test "a spreadsheet's blank rows are skipped" with scenarios {
 }
 
 test "a partly blank row is bad input, and a blank one counts toward its line" with scenarios {
-  order_rows = """
+  weather = weather_from_june([june, june])
+  stacks = stacks_header + dry_stack
+  orders = orders_header + """
     Mari,2026-06-01,birch,6000,loose,20.0,
     ,,,,,,
     ,2026-06-02,birch,5000,stacked,20.0,
     """
-  with_files(
-    two_days,
-    samples.stacks_header + dry_stack,
-    samples.orders_header + order_rows,
-    () => {
-      stderr = "firewood: the orders file: line 4: customer: can't be blank\n"
-      expect run_command(all_files) == CommandResult { exit_code: 2, stderr }
-    },
-  )
+  with_files(weather, stacks, orders, () => {
+    stderr = "firewood: the orders file: line 4: customer: can't be blank\n"
+    expect run_command(all_files) == CommandResult { exit_code: 2, stderr }
+  })
 }
 
 test "a moved order gets the one stack that has room for it, and is on time" with scenarios {
-  months = [april, may, "12,93,10", july, august, september, "6,86,2.2"]
-  stack_rows = """
+  weather = weather_by_month([april, may, "12,93,10", july, august, september, "6,86,2.2"])
+  stacks = stacks_header + """
     Rest,birch,2026-04-01,1000,50,
     Open,birch,2026-04-01,5000,45,
     Shed,birch,2026-04-01,5000,18,2026-04-01
     """
-  order_rows = """
+  orders = orders_header + """
     Mari,2026-04-01,birch,5000,stacked,20.0,2026-07-15
     Jaan,2026-04-02,birch,5000,stacked,20.0,2026-09-15
     Kadri,2026-06-10,birch,1000,stacked,20.0,2026-09-15
     """
-  stacks_file = samples.stacks_header + stack_rows
-  orders_file = samples.orders_header + order_rows
-  with_files(samples.weather_by_month(months), stacks_file, orders_file, () => {
+  with_files(weather, stacks, orders, () => {
     stdout = """
       Orders that differ from 2026-04-01 to 2026-10-31: 2 of 3
 
@@ -920,19 +922,17 @@ test "a moved order gets the one stack that has room for it, and is on time" wit
 }
 
 test "a moved order keeps what wasn't taken, and gets the rest from one stack" with scenarios {
-  weather_file =
-    samples.weather_header + "2026-06-01,12.0,100,40\n2026-06-02,{june}\n2026-06-03,{june}\n"
-  stack_rows = """
+  weather = weather_from_june([cloudburst, june, june])
+  stacks = stacks_header + """
     Rest,birch,2026-06-01,1000,30,
     Open,birch,2026-06-01,4000,19.9,
     Shed,birch,2026-06-01,6000,18,2026-06-01
     """
-  order_rows = """
+  orders = orders_header + """
     Mari,2026-06-01,birch,4000,stacked,20.0,2026-06-03
     Jaan,2026-06-01,birch,6000,stacked,20.0,2026-09-01
     """
-  stacks_file = samples.stacks_header + stack_rows
-  with_files(weather_file, stacks_file, samples.orders_header + order_rows, () => {
+  with_files(weather, stacks, orders, () => {
     stdout = """
       2026-06-01 Rest is built: 1000 l of birch at 30.0%
       2026-06-01 Open is built: 4000 l of birch at 19.9%
@@ -975,18 +975,19 @@ test "a moved order keeps what wasn't taken, and gets the rest from one stack" w
 }
 
 test "what's taken from each of an order's stacks is replaced by itself" with scenarios {
-  stack_rows = """
+  weather = weather_from_june([cloudburst, june, june])
+  stacks = stacks_header + """
     Rest,birch,2026-06-01,1000,30,
     Open,birch,2026-06-01,4000,19.9,
     Roof,birch,2026-06-01,1000,18,2026-06-01
     Shed,birch,2026-06-01,3000,18,2026-06-01
     """
-  order_rows = """
+  orders = orders_header_with("cancelled") + """
     Mari,2026-06-01,birch,4000,stacked,20.0,2026-06-03,
     Kadri,2026-06-01,birch,1000,stacked,20.0,2026-09-01,2026-06-02
     Jaan,2026-06-01,birch,4000,stacked,20.0,2026-09-01,
     """
-  in_june([cloudburst, june, june], stack_rows, "cancelled", order_rows, () => {
+  with_files(weather, stacks, orders, () => {
     stdout = """
       2026-06-01 Rest is built: 1000 l of birch at 30.0%
       2026-06-01 Open is built: 4000 l of birch at 19.9%
@@ -1037,21 +1038,20 @@ test "what's taken from each of an order's stacks is replaced by itself" with sc
 }
 
 test "wood that two orders take in one chain of moves is replaced from one stack" with scenarios {
-  stack_rows = """
+  weather = weather_from_june([cloudburst, june, june])
+  stacks = stacks_header + """
     Rest,birch,2026-06-01,1000,30,
     Open,birch,2026-06-01,5000,19.9,
     Shed,birch,2026-06-01,5000,18,2026-06-01
     Roof,birch,2026-06-01,5000,22,2026-06-01
     """
-  order_rows = """
+  orders = orders_header + """
     Mari,2026-06-01,birch,5000,stacked,20.0,2026-06-03
     Jaan,2026-06-01,birch,1000,stacked,17.0,2026-09-01
     Liis,2026-06-01,birch,4000,stacked,17.0,2026-09-01
     Saun,2026-06-01,birch,5000,stacked,20.0,2026-09-01
     """
-  weather_file = june_weather([cloudburst, june, june])
-  stacks_file = samples.stacks_header + stack_rows
-  with_files(weather_file, stacks_file, samples.orders_header + order_rows, () => {
+  with_files(weather, stacks, orders, () => {
     stdout = """
       Orders that differ from 2026-06-01 to 2026-06-03: 4 of 4
 
@@ -1085,20 +1085,19 @@ test "wood that two orders take in one chain of moves is replaced from one stack
 
 test "a split may skip a stack, and a customer is named as in the order placed first"
     with scenarios {
-  stack_rows = """
+  weather = weather_from_june([june, june, june])
+  stacks = stacks_header + """
     A,birch,2026-06-01,1000,18,
     B,birch,2026-06-01,1000,18,
     C,birch,2026-06-01,3000,18,
     D,alder,2026-06-03,667,18,
     """
-  order_rows = """
+  orders = orders_header + """
     MARI,2026-06-03,alder,1000,loose,20.0,
     Mari,2026-06-01,birch,4000,stacked,20.0,
     Jaan,2026-06-02,birch,1000,stacked,20.0,
     """
-  weather_file = june_weather([june, june, june])
-  stacks_file = samples.stacks_header + stack_rows
-  with_files(weather_file, stacks_file, samples.orders_header + order_rows, () => {
+  with_files(weather, stacks, orders, () => {
     stdout = """
       Orders that differ from 2026-06-01 to 2026-06-03: 3 of 3
 
@@ -1124,18 +1123,17 @@ test "a split may skip a stack, and a customer is named as in the order placed f
 
 test "a first promise never gets earlier, and only the journal shows a delay that both books share"
     with scenarios {
-  stack_rows = """
+  weather = weather_from_june([cloudburst, june, june, june, june, june, june, june, june])
+  stacks = stacks_header + """
     Green,birch,2026-06-01,2000,30,
     Shed,birch,2026-06-02,2000,18,2026-06-02
     A1,alder,2026-06-01,1000,19.9,
     """
-  order_rows = """
+  orders = orders_header + """
     Mari,2026-06-01,birch,2000,stacked,20.0,
     Jaan,2026-06-01,alder,1000,stacked,20.0,2026-06-02
     """
-  weather_file = june_weather([cloudburst, june, june, june, june, june, june, june, june])
-  stacks_file = samples.stacks_header + stack_rows
-  with_files(weather_file, stacks_file, samples.orders_header + order_rows, () => {
+  with_files(weather, stacks, orders, () => {
     stdout = """
       2026-06-01 Green is built: 2000 l of birch at 30.0%
       2026-06-01 A1 is built: 1000 l of alder at 19.9%
@@ -1174,14 +1172,13 @@ test "a first promise never gets earlier, and only the journal shows a delay tha
 
 test "an order with no date keeps its wood from a new one, and gets a date once it's covered"
     with scenarios {
-  stack_rows = "Open,birch,2026-06-01,2000,15,2026-06-04"
-  order_rows = """
+  weather = weather_from_june([cloudburst, june, june, june])
+  stacks = stacks_header + "Open,birch,2026-06-01,2000,15,2026-06-04"
+  orders = orders_header + """
     Mari,2026-06-01,birch,2000,stacked,15.5,2026-06-04
     Jaan,2026-06-03,birch,1000,stacked,25.0,
     """
-  weather_file = june_weather([cloudburst, june, june, june])
-  stacks_file = samples.stacks_header + stack_rows
-  with_files(weather_file, stacks_file, samples.orders_header + order_rows, () => {
+  with_files(weather, stacks, orders, () => {
     stdout = """
       2026-06-01 Open is built: 2000 l of birch at 15.0%
       2026-06-01 Mari, 2000 l of stacked birch at up to 15.5%
@@ -1214,11 +1211,12 @@ test "an order with no date keeps its wood from a new one, and gets a date once 
 
 test "a spreadsheet's export is read, with its byte-order mark, nameless columns and quoted lines"
     with scenarios {
-  weather_file = "\u{feff}{two_days.replace("\n", "\r\n")}"
-  orders_file = "\u{feff}{samples.orders_header.trim_end()},,\r\n"
+  weather = "\u{feff}" + weather_from_june([june, june]).replace("\n", "\r\n")
+  stacks = stacks_header + dry_stack
+  orders = "\u{feff}{orders_header.trim_end()},,\r\n"
     + "\"Mari\n,,\nTamm\",2026-06-01,birch,13500,loose,20.0,,,\r\n"
     + ",,,,,,,,\r\n"
-  with_files(weather_file, samples.stacks_header + dry_stack, orders_file, () => {
+  with_files(weather, stacks, orders, () => {
     stdout = """
       Orders that differ from 2026-06-01 to 2026-06-02: 1 of 1
 
@@ -1235,25 +1233,30 @@ test "a spreadsheet's export is read, with its byte-order mark, nameless columns
 }
 
 test "a filled column of the orders that has no name is bad input" with scenarios {
-  stack_rows = "B1,birch,2026-06-01,9000,18,2026-06-01"
-  order_rows = "Mari,2026-06-01,birch,6000,loose,20.0,,2026-06-02"
-  in_june([june, june], stack_rows, "", order_rows, () => {
+  weather = weather_from_june([june, june])
+  stacks = stacks_header + dry_stack
+  orders = orders_header_with("") + "Mari,2026-06-01,birch,6000,loose,20.0,,2026-06-02"
+  with_files(weather, stacks, orders, () => {
     stderr = "firewood: the orders file: line 2: there's text in column 8, which has no name\n"
     expect run_command(all_files) == CommandResult { exit_code: 2, stderr }
   })
 }
 
 test "a day that's missing from the weather is bad input" with scenarios {
-  weather_file = "{samples.weather_header}2026-06-01,{june}\n2026-06-03,{june}\n"
-  orders_file = samples.orders_header + "Mari,2026-06-01,birch,6000,loose,20.0,"
-  with_files(weather_file, samples.stacks_header + dry_stack, orders_file, () => {
+  weather = "{weather_header}2026-06-01,{june}\n2026-06-03,{june}\n"
+  stacks = stacks_header + dry_stack
+  orders = orders_header + "Mari,2026-06-01,birch,6000,loose,20.0,"
+  with_files(weather, stacks, orders, () => {
     stderr = "firewood: the weather file: line 3: expected the day after 2026-06-01, but found 2026-06-03\n"
     expect run_command(all_files) == CommandResult { exit_code: 2, stderr }
   })
 }
 
 test "a journal with nothing to tell still ends with its blank line" with scenarios {
-  with_files(two_days, samples.stacks_header, samples.orders_header, () => {
+  weather = weather_from_june([june, june])
+  stacks = stacks_header
+  orders = orders_header
+  with_files(weather, stacks, orders, () => {
     stdout = """
 
       Orders that differ from 2026-06-01 to 2026-06-02: 0 of 0

@@ -18,6 +18,19 @@ pub const september = "12,82,1.8"
 
 pub const wet = "13,90,9"
 
+// One day of either can wet an open stack past an order's limit.
+pub const downpour = "10,100,40"
+pub const cloudburst = "12.0,100,40"
+
+pub const dry_stack = "B1,birch,2026-06-01,9000,18,2026-06-01"
+
+// Two green stacks, and two orders that the open one can fill unless the summer is wet.
+pub const open_and_shed = "Open,birch,2026-04-01,5000,45,\nShed,birch,2026-04-01,5000,45,2026-05-01"
+pub const mari_and_ulo = """
+  Mari,2026-04-02,birch,3000,stacked,20,2026-08-15
+  Ülo,2026-04-03,birch,1000,loose,30,2026-06-01
+  """
+
 pub const first_of_april = Date { year: 2026, month: 4, day: 1 }
 
 // A weather file that starts in April 2026, and has the same weather for each day of a month.
@@ -29,5 +42,12 @@ pub fn weather_by_month(months: [Str]) -> Text {
     }
   }
 
+  file
+}
+
+// A weather file for up to nine days, from June 1, 2026.
+pub fn weather_from_june(days: [Str]) -> Text {
+  var file = copy weather_header
+  for at, weather in days { file.add("2026-06-0{at + 1},{weather}\n") }
   file
 }
