@@ -1,26 +1,12 @@
-import time
 import ./old_yard { Reading }
-import ./outlook { Drying }
+import ./samples { birch, birch_outlook }
 import ./wood { Moisture, Volume }
-
-fn birch_outlook(today: Day, readings: [List<Reading>]) -> Outlook {
-  Outlook { today, stacks: readings.map(days => Drying { species: :birch, readings: days }) }
-}
 
 // A book on day 0, with 1,000 liters of birch for each list of readings.
 fn book_of(readings: [List<Reading>]) -> Book {
   var book = Book.new(birch_outlook(0, readings))
   for _ in readings { book.add_stack(1000) }
   book
-}
-
-fn birch(liters: Liters, limit: Moisture = 20, wanted: time.DayNumber = 0) -> Request {
-  Request {
-    species: :birch,
-    volume: Volume { liters, measure: :stacked },
-    limit,
-    wanted: time.Date.from_day_number(wanted),
-  }
 }
 
 test "an order gets the first day on which it's wanted and there's enough dry wood" {

@@ -1,25 +1,11 @@
 import ./booking { Delivery }
 import ./old_yard { Reading }
-import ./outlook { Drying }
-import ./wood { Volume }
-
-fn birch_outlook(today: Day, readings: List<Reading>) -> Outlook {
-  Outlook { today, stacks: [Drying { species: :birch, readings }] }
-}
-
-fn birch(liters: Liters) -> Request {
-  Request {
-    species: :birch,
-    volume: Volume { liters, measure: :stacked },
-    limit: 20,
-    wanted: date_of(0),
-  }
-}
+import ./samples { birch, birch_outlook }
 
 test "a booking follows its order through a delay and a wait, and keeps the date first promised" {
   var ledger = Ledger.new(0)
   ledger.add_stack(1000)
-  ledger.review(birch_outlook(0, [210, 200]))
+  ledger.review(birch_outlook(0, [[210, 200]]))
   ledger.place(birch(600))
   ledger.place(birch(401))
 
@@ -34,7 +20,7 @@ test "a booking follows its order through a delay and a wait, and keeps the date
     ([201, 200], :made(date_of(3))),
   ]
   for at, (readings, delivery) in days {
-    ledger.review(birch_outlook(at + 1, readings))
+    ledger.review(birch_outlook(at + 1, [readings]))
     ledger.send_due()
     expect ledger.bookings() == [Booking { ..booking, delivery }, none]
   }

@@ -1,5 +1,8 @@
-// Builds the input files for tests.
+// Builds the inputs that several modules' tests share: the three files, requests and forecasts.
 import time { Date }
+import ./old_yard { Reading }
+import ./outlook { Day, Drying, Outlook }
+import ./wood { Liters, Moisture, Request, Volume }
 
 pub const weather_header = "date,temperature_c,humidity_percent,rain_mm\n"
 pub const stacks_header = "stack,species,built,stacked_liters,moisture_percent,covered\n"
@@ -50,4 +53,19 @@ pub fn weather_from_june(days: [Str]) -> Text {
   var file = copy weather_header
   for at, weather in days { file.add("2026-06-0{at + 1},{weather}\n") }
   file
+}
+
+// A request for stacked birch.
+pub fn birch(liters: Liters, limit: Moisture = 20, wanted: time.DayNumber = 0) -> Request {
+  Request {
+    species: :birch,
+    volume: Volume { liters, measure: :stacked },
+    limit,
+    wanted: Date.from_day_number(wanted),
+  }
+}
+
+// A stack of birch for each list of readings.
+pub fn birch_outlook(today: Day, readings: [List<Reading>]) -> Outlook {
+  Outlook { today, stacks: readings.map(days => Drying { species: :birch, readings: days }) }
 }

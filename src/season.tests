@@ -1,12 +1,12 @@
 import ./samples { orders_header, stacks_header, weather_header }
 
-const two_days = "2026-05-01,11.5,65,1.7\n2026-05-02,-3,100,0\n"
+const may_rows = "2026-05-01,11.5,65,1.7\n2026-05-02,-3,100,0\n"
 
-fn read(weather: Str = two_days, stacks: Str = "", orders: Str = "") -> Season {
+fn read(weather: Str = may_rows, stacks: Str = "", orders: Str = "") -> Season {
   Season.read(weather_header + weather, stacks_header + stacks, orders_header + orders)
 }
 
-fn problem(weather: Str = two_days, stacks: Str = "", orders: Str = "") -> Text {
+fn problem(weather: Str = may_rows, stacks: Str = "", orders: Str = "") -> Text {
   problem_with(weather_header + weather, stacks_header + stacks, orders_header + orders)
 }
 
@@ -16,6 +16,12 @@ fn problem_with(weather_file: Str, stacks_file: Str, orders_file: Str) -> Text {
   }
 
   "none"
+}
+
+// The problem with an order that has this cell in one more column.
+fn problem_in(column: Str, cell: Str) -> Text {
+  orders = "{samples.orders_header_with(column)}Mari,2026-05-01,birch,1,loose,20,,{cell}"
+  problem_with(weather_header + may_rows, stacks_header, orders)
 }
 
 test "rows are sorted by date, and keep their order within a day" {
@@ -32,7 +38,7 @@ test "rows are sorted by date, and keep their order within a day" {
 test "the weather has to cover one day after another" {
   expect problem("") == "weather: there are no days"
   date = each("2026-05-02", "2026-05-04", "2026-04-30")
-  expect problem("{two_days}{date},1,1,1")
+  expect problem("{may_rows}{date},1,1,1")
     == "weather: line 4: expected the day after 2026-05-02, but found {date}"
 }
 
@@ -51,39 +57,33 @@ test "stacks and orders that make no sense are refused" {
     == "orders: line 2: it's wanted before it's placed"
 }
 
-fn problem_in(column: Str, date: Str) -> Text {
-  orders = "{samples.orders_header_with(column)}Mari,2026-05-01,birch,1,loose,20,,{date}"
-  _ = Season.read(weather_header + two_days, stacks_header, orders) catch bad { return bad.message }
-  "none"
-}
-
 test problem_in {
   "wait_until", ""            => "none"
   "wait_until", "2026-05-02"  => "none"
   "wait_until", "2030-01-01"  => "none"
-  "wait_until", "2026-05-01"  => "line 2: wait_until: must be later than placed"
-  "wait_until", "2026-04-30"  => "line 2: wait_until: must be later than placed"
+  "wait_until", "2026-05-01"  => "orders: line 2: wait_until: must be later than placed"
+  "wait_until", "2026-04-30"  => "orders: line 2: wait_until: must be later than placed"
   "cancelled", ""             => "none"
   "cancelled", " 2026-05-02 " => "none"
-  "cancelled", "2026-05-01"   => "line 2: cancelled: must be later than placed"
-  "cancelled", "2026-04-30"   => "line 2: cancelled: must be later than placed"
-  "cancelled", "2026-05-03"   => "line 2: cancelled: 2026-05-03 is outside the weather's days, 2026-05-01 to 2026-05-02"
+  "cancelled", "2026-05-01"   => "orders: line 2: cancelled: must be later than placed"
+  "cancelled", "2026-04-30"   => "orders: line 2: cancelled: must be later than placed"
+  "cancelled", "2026-05-03"   => "orders: line 2: cancelled: 2026-05-03 is outside the weather's days, 2026-05-01 to 2026-05-02"
   "pickup", ""                => "none"
   "pickup", "2026-05-02"      => "none"
-  "pickup", "2026-05-01"      => "line 2: pickup: must be later than placed"
-  "pickup", "2026-04-30"      => "line 2: pickup: must be later than placed"
-  "pickup", "2026-05-03"      => "line 2: pickup: 2026-05-03 is outside the weather's days, 2026-05-01 to 2026-05-02"
+  "pickup", "2026-05-01"      => "orders: line 2: pickup: must be later than placed"
+  "pickup", "2026-04-30"      => "orders: line 2: pickup: must be later than placed"
+  "pickup", "2026-05-03"      => "orders: line 2: pickup: 2026-05-03 is outside the weather's days, 2026-05-01 to 2026-05-02"
   "note", " "                 => "none"
   "#phone", "555"             => "none"
   " #", "555"                 => "none"
-  "phone #", "555"            => "line 2: there's text in an unknown column, named phone #"
-  "pickup\u{a0}", "x"         => "line 2: there's text in an unknown column, named pickup\u{a0}"
-  "", "x"                     => "line 2: there's text in column 8, which has no name"
+  "phone #", "555"            => "orders: line 2: there's text in an unknown column, named phone #"
+  "pickup\u{a0}", "x"         => "orders: line 2: there's text in an unknown column, named pickup\u{a0}"
+  "", "x"                     => "orders: line 2: there's text in column 8, which has no name"
 }
 
 test "an optional column that isn't a date is refused with its line and column" {
   column = each("wait_until", "cancelled", "pickup")
-  expect problem_in(column, each("yes", "2026-02-30")).starts_with("line 2: {column}: ")
+  expect problem_in(column, each("yes", "2026-02-30")).starts_with("orders: line 2: {column}: ")
 }
 
 test "a cell that's out of range is refused with its line and column" {
@@ -103,14 +103,14 @@ test "a cell that's out of range is refused with its line and column" {
 
 test "a file with the wrong columns is refused, even if it has no rows" {
   expect Season.read(
-    weather_header + two_days,
+    weather_header + may_rows,
     each(orders_header, ""),
     orders_header,
   ) fails BadInput { input: :stacks, message: "line 1: there's no column named stack" }
 }
 
 test "spaces around a column's name are ignored, as they are around a cell" {
-  weather = weather_header + two_days
+  weather = weather_header + may_rows
   stacks = stacks_header + "A,birch,2026-05-01,1,45,"
   orders = orders_header + "Mari,2026-05-01,birch,1,loose,20,"
   comma = each(", ", " ,\t")
@@ -126,7 +126,7 @@ fn with_quotes(file: Str, open: Str, close: Str) -> Text {
 }
 
 test "spaces outside the quotes are ignored in every cell of all three files" {
-  weather = weather_header + two_days
+  weather = weather_header + may_rows
   stacks = stacks_header + "A,birch,2026-05-01,1,45,"
   orders = orders_header + "Mari,2026-05-01,birch,1,loose,20,"
   (open, close) = (each("\"", " \"", "\t \""), each("\"", "\" ", "\" \t"))
@@ -148,7 +148,7 @@ test "any other stray quote, or text after a closing one, is refused" {
 }
 
 test "a blank row isn't skipped above the header, or if it has quotes" {
-  expect problem_with(",,,\n{weather_header}{two_days}", stacks_header, orders_header)
+  expect problem_with(",,,\n{weather_header}{may_rows}", stacks_header, orders_header)
     == "weather: line 1: there's no column named date"
   expect problem(orders: each(`"",,,,,,`, `" ",",",,,,,`))
     == "orders: line 2: customer: can't be blank"
@@ -156,12 +156,12 @@ test "a blank row isn't skipped above the header, or if it has quotes" {
 
 test "a row with only a # column filled isn't blank" {
   orders = samples.orders_header_with("#note") + ",,,,,,,call first"
-  expect problem_with(weather_header + two_days, stacks_header, orders)
+  expect problem_with(weather_header + may_rows, stacks_header, orders)
     == "orders: line 2: customer: can't be blank"
 }
 
 test "two columns with no name are refused as a repeated name if they have the same spaces" {
-  weather = weather_header + two_days
+  weather = weather_header + may_rows
   expect problem_with(weather, stacks_header, samples.orders_header_with(",")) == "none"
   expect problem_with(weather, stacks_header, samples.orders_header_with(" , "))
     == "orders: line 1: two columns have the same name"
@@ -211,7 +211,7 @@ test "whatever its name and place, a filled column of the orders is read or refu
   name = Text(heading.text().trim())
   is_repeated = orders_header.trim_end().split(',').has(name)
   matters = cells.has(:date) and not name.starts_with("#")
-  season = Season.read(weather_header + two_days, stacks_header, file.take_text()) catch bad {
+  season = Season.read(weather_header + may_rows, stacks_header, file.take_text()) catch bad {
     if is_repeated { return }
     expect matters and Optional.from_name(name) is none
     expect bad.message.contains(if name.is_empty() { "column {position + 1}" } else { name })
