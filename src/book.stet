@@ -272,14 +272,22 @@ fn reschedule_all(edit stacks: List<Stack>, edit promises: Promises, outlook: Ou
 fn is_on_time(stacks: [Stack], outlook: Outlook, order: OrderId, promise: Promise) -> Bool {
   claim result == (promise.day == promise.first_day and is_backed(stacks, outlook, order, promise))
 
-  promise.day == promise.first_day and has_dry_wood(stacks, outlook, order, promise)
+  promise.day == promise.first_day
+    and has_suitable_wood(stacks, outlook, order, promise, promise.first_day)
 }
 
-fn has_dry_wood(stacks: [Stack], outlook: Outlook, order: OrderId, promise: Promise) -> Bool {
-  claim result == is_backed(stacks, outlook, order, promise)
+// Whether all of an order's wood is of its species, and dry enough on this day.
+fn has_suitable_wood(
+  stacks: [Stack],
+  outlook: Outlook,
+  order: OrderId,
+  promise: Promise,
+  day: Day,
+) -> Bool {
+  claim if promise.day == day { result == is_backed(stacks, outlook, order, promise) }
 
   for at, stack in stacks {
-    if stack.held_for(order) > 0 and not outlook.suits(at, promise) { return false }
+    if stack.held_for(order) > 0 and not outlook.suits_on(at, promise, day) { return false }
   }
 
   true
@@ -318,7 +326,7 @@ fn schedule(
 
     if day != promise.day and day != next_chance { continue }
     trial = Promise { ..promise, day }
-    if has_dry_wood(stacks, outlook, order, trial) { return day }
+    if has_suitable_wood(stacks, outlook, order, trial, day) { return day }
 
     // A day that doesn't work out may have moved others first, so each is tried on a copy.
     stacks = allocate(copy stacks, usable, promises, outlook, order, trial) catch shortage {
@@ -406,8 +414,8 @@ pub fn Book.release(edit self, order: OrderId, is_pickup: Bool = false) -> List<
 
   promise = try @promises.get(order)
   if is_pickup {
-    for_today = Promise { ..promise, first_day: @outlook.today, day: @outlook.today }
-    if not has_dry_wood(@stacks, @outlook, order, for_today) { return none }
+    // The promised day plays no part, since the customer has come today.
+    if not has_suitable_wood(@stacks, @outlook, order, promise, @outlook.today) { return none }
   } else if promise.day != @outlook.today {
     return none
   }

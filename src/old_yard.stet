@@ -32,7 +32,8 @@ pub port Legacy {
   // A stack's moisture today, and on each day of the year ahead if the weather is normal.
   OldYard.forecast(edit self, stack: Size) -> List<Reading> fails glue.LibraryError
 
-  // Books a whole order on one stack, for good. This is none if no stack will do.
+  // Books a whole order on one stack, where it stays until it goes out or is cancelled. This is
+  // none if no stack will do.
   OldYard.reserve(edit self, order: Size, request: Request) -> Reservation? fails glue.LibraryError
 
   // Frees an order's wood. This is false if it has none, or if that has gone out.

@@ -30,8 +30,6 @@ pub type Promises = Map<OrderId, Promise>
 
 // Whether a stack is the right species for a promise, and dry enough on the promised day.
 pub fn Outlook.suits(self, stack: StackId, promise: Promise) -> Bool {
-  // What goes out today is judged by today's moisture, and not by a forecast.
-  claim if result and promise.day == @today { @stacks[stack].readings[0] <= promise.limit.units }
   claim if result {
     @stacks[stack].species == promise.species
       and promise.day is some(promised)
@@ -47,8 +45,14 @@ pub fn Outlook.suits(self, stack: StackId, promise: Promise) -> Bool {
       or readings[promised - @today] > promise.limit.units
   }
 
-  drying = @stacks.get(stack) else return false
   day = promise.day else return false
+  @suits_on(stack, promise, day)
+}
+
+// The same for any day, whichever is promised. Today is judged by today's moisture, and not by a
+// forecast.
+pub fn Outlook.suits_on(self, stack: StackId, promise: Promise, day: Day) -> Bool {
+  drying = @stacks.get(stack) else return false
   reading = drying.readings.get(day - @today) else return false
   drying.species == promise.species and reading <= promise.limit.units
 }
