@@ -379,7 +379,7 @@ pub spec fn may_go_out(book: Book, order: OrderId, is_pickup: Bool) -> Bool {
 
 // Sends an order out if it's promised for today, or for a pickup, if its wood is dry enough today.
 // Returns the wood that left.
-pub fn Book.release(edit self, order: OrderId, is_pickup: Bool = false) -> List<Lot>? {
+pub fn Book.release(edit self, order: OrderId, is_pickup: Bool) -> List<Lot>? {
   claim (result is not none) == may_go_out(old self, order, is_pickup)
   claim if result is none { identical(self, old self) }
 

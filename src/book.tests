@@ -60,16 +60,17 @@ test "a new order waits rather than change another's stack or day" {
 test "an order is released once, and only on its day" {
   var book = book_of([[200, 200]])
   expect book.place(0, birch(400)) == 0 and book.place(1, birch(600, wanted: 1)) == 1
-  expect book.release(1) is none
-  expect book.release(0) == [Lot { stack: 0, liters: 400 }]
-  expect book.release(0) is none
+  expect book.release(1, is_pickup: false) is none
+  expect book.release(0, is_pickup: false) == [Lot { stack: 0, liters: 400 }]
+  expect book.release(0, is_pickup: false) is none
   expect book.place(2, birch(1)) is none
 }
 
 test "a release leaves the free wood and the other orders' wood where they are" {
   var book = book_of([[200, 200], [200, 200], [200, 200]])
   expect book.place(0, birch(1200)) == 0 and book.place(1, birch(300, wanted: 1)) == 1
-  expect book.release(0) == [Lot { stack: 0, liters: 1000 }, Lot { stack: 1, liters: 200 }]
+  expect book.release(0, is_pickup: false)
+    == [Lot { stack: 0, liters: 1000 }, Lot { stack: 1, liters: 200 }]
   expect book.stacks.map(stack => (stack.sold, stack.free)) == [(1000, 0), (200, 500), (0, 1000)]
   expect book.lots(1) == [Lot { stack: 1, liters: 300 }]
 }
@@ -96,10 +97,10 @@ test "wood that's wet on the day isn't released, and stays set aside" {
   var book = book_of([[300, 200]])
   expect book.place(0, birch(1000)) == 1
   book.review(birch_outlook(1, [[201, 201]]))
-  expect book.day_of(0) is none and book.release(0) is none
+  expect book.day_of(0) is none and book.release(0, is_pickup: false) is none
   expect book.place(1, birch(1, limit: 30)) is none
   book.review(birch_outlook(2, [[200]]))
-  expect book.release(0) == [Lot { stack: 0, liters: 1000 }]
+  expect book.release(0, is_pickup: false) == [Lot { stack: 0, liters: 1000 }]
 }
 
 test "rain on the stack that was free delays the new order, and not the older one" {
@@ -179,7 +180,8 @@ test "a cancellation frees the order's wood in each stack, and nobody else's" {
   expect book.place(0, birch(1200)) == 0 and book.place(1, birch(300)) == 0
   book.cancel(0)
   expect book.stacks.map(stack => stack.free) == [1000, 700]
-  expect book.release(0) is none and book.lots(1) == [Lot { stack: 1, liters: 300 }]
+  expect book.release(0, is_pickup: false) is none
+    and book.lots(1) == [Lot { stack: 1, liters: 300 }]
   expect book.place(2, birch(1701)) is none and book.place(3, birch(1700)) == 0
 }
 
@@ -197,7 +199,7 @@ test "a cancellation frees the wood that an order was moved to, even if it has n
 
 test "wood that has gone out isn't freed by a cancellation" {
   var book = book_of([[200]])
-  expect book.place(0, birch(400)) == 0 and book.release(0) is not none
+  expect book.place(0, birch(400)) == 0 and book.release(0, is_pickup: false) is not none
   book.cancel(0)
   expect book.stacks[0].free == 600
 }
@@ -212,7 +214,7 @@ test "a pickup takes the order's wood from each stack, once, and nobody else's" 
   expect book.day_of(1) == 1 and book.lots(1) == [Lot { stack: 1, liters: 300 }]
 
   book.review(birch_outlook(1, [[200], [200]]))
-  expect book.release(0) is none
+  expect book.release(0, is_pickup: false) is none
 }
 
 test "a pickup takes nothing if any of the order's wood is too wet, even beside free dry wood" {
@@ -300,6 +302,6 @@ test "whatever the weather, no order could have an earlier day" (mornings: [Morn
       expect book.place(order, birch(liters, limit, first_day)) == expected
     }
 
-    for order in book.promises.keys() { _ = book.release(order) }
+    for order in book.promises.keys() { _ = book.release(order, is_pickup: false) }
   }
 }

@@ -58,7 +58,7 @@ pub fn Yards.play_day(edit self, season: Season, today: Date, weather: Weather) 
 
   pickups = pickups_on(season, today)
   @old_ledger.send_out(edit @legacy, pickups, today)
-  @ledger.send_due(pickups)
+  @ledger.send_out(pickups)
   @note_changes()
   @note_turned_away(pickups)
   @legacy.advance(weather)

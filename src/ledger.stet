@@ -105,7 +105,7 @@ pub fn Ledger.review(edit self, take outlook: Outlook) {
 }
 
 // If the book can't promise a new order that's willing to wait, it goes on the waiting list.
-pub fn Ledger.place(edit self, request: Request, wait_until: Date? = none) {
+pub fn Ledger.place(edit self, request: Request, wait_until: Date?) {
   proved require jumps_nobody(self, @requests.size)
   claim jumps_nobody(self, @requests.size)
   claim @requests == old @requests + [request] and @closed == old @closed + [none]
@@ -240,26 +240,26 @@ pub spec fn first_day(ledger: Ledger, order: OrderId) -> Int? {
 
 // Sends out the orders that are promised for today, and those in `pickups` whose wood is dry
 // enough. It leaves the rest as they are.
-pub fn Ledger.send_due(edit self, pickups: [OrderId] = []) {
+pub fn Ledger.send_out(edit self, pickups: [OrderId]) {
   claim is_same_day(old self, self) and has_nothing_due(self, @book.outlook.today)
   claim every order in 0..@requests.size {
-    is_sent_if_due(old self, self, order, pickups.has(order))
+    is_sent_if_ready(old self, self, order, pickups.has(order))
   }
 
   for order in 0..@requests.size {
     invariant is_same_day(old self, self)
-    invariant every done in 0..order { is_sent_if_due(old self, self, done, pickups.has(done)) }
+    invariant every done in 0..order { is_sent_if_ready(old self, self, done, pickups.has(done)) }
     invariant every later in order..@requests.size {
       is_left_alone(old self, self, later) and keeps_order(old @book, @book, later)
     }
 
-    @send_if_due(order, pickups.has(order))
+    @send_if_ready(order, pickups.has(order))
   }
 }
 
-fn Ledger.send_if_due(edit self, order: OrderId, is_pickup: Bool) {
+fn Ledger.send_if_ready(edit self, order: OrderId, is_pickup: Bool) {
   require order < @requests.size
-  claim is_same_day(old self, self) and is_sent_if_due(old self, self, order, is_pickup)
+  claim is_same_day(old self, self) and is_sent_if_ready(old self, self, order, is_pickup)
   claim leaves_others(old @book, @book, order)
   claim every other in 0..@requests.size {
     if other != order { is_left_alone(old self, self, other) }
@@ -285,7 +285,14 @@ pub spec fn is_same_day(before: Ledger, after: Ledger) -> Bool {
     and every at, stack in after.book.stacks { stack.built == before.book.stacks[at].built }
 }
 
-pub spec fn is_sent_if_due(before: Ledger, after: Ledger, order: OrderId, is_pickup: Bool) -> Bool {
+// Whether an order went out today if it was due, or was picked up and dry, and is otherwise as it
+// was.
+pub spec fn is_sent_if_ready(
+  before: Ledger,
+  after: Ledger,
+  order: OrderId,
+  is_pickup: Bool,
+) -> Bool {
   outlook = before.book.outlook
   if before.book.promises.get(order) is some(promise)
       and may_go_out(before.book, order, is_pickup) {

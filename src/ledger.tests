@@ -6,8 +6,8 @@ test "a booking follows its order through a delay and a wait, and keeps the date
   var ledger = Ledger.new(0)
   ledger.add_stack(1000)
   ledger.review(birch_outlook(0, [[210, 200]]))
-  ledger.place(birch(600))
-  ledger.place(birch(401))
+  ledger.place(birch(600), wait_until: none)
+  ledger.place(birch(401), wait_until: none)
 
   lots: List<Lot> = [Lot { stack: 0, liters: 600 }]
   booking = Booking { promised: date_of(1), delivery: :expected(date_of(1)), lots }
@@ -21,7 +21,7 @@ test "a booking follows its order through a delay and a wait, and keeps the date
   ]
   for at, (readings, delivery) in days {
     ledger.review(birch_outlook(at + 1, [readings]))
-    ledger.send_due()
+    ledger.send_out(pickups: [])
     expect ledger.bookings() == [Booking { ..booking, delivery }, none]
   }
 }

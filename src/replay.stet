@@ -24,7 +24,7 @@ pub data Replay {
   unreserved: List<Liters>,
 
   // The orders whose wood was too wet for their pickup, and in which books.
-  turned_away: Map<OrderId, Books> = Map(),
+  turned_away: Map<OrderId, Books>,
 
   journal: List<(Date, Event)>,
 }
@@ -48,7 +48,7 @@ pub fn play(season: Season) -> Replay {
   claim before read_outlook(_, _, today) { rules.is_model_ready(season, today) }
   claim before Ledger.place(ledger, _, _) { rules.is_next_placed_today(ledger, season) }
   claim before Book.place(book, order, request) { rules.is_fair_try(book, season, order, request) }
-  claim before Ledger.send_due(ledger, pickups) {
+  claim before Ledger.send_out(ledger, pickups) {
     rules.is_told_of_pickups(ledger, season, pickups)
   }
 

@@ -75,7 +75,7 @@ fn report_on(orders: [SomeOrder]) -> Text {
     current: order.current()?.booking(),
   })
 
-  differences(season, Replay { outcomes, unreserved: [], journal: [] })
+  differences(season, Replay { outcomes, unreserved: [], turned_away: Map(), journal: [] })
 }
 
 // The three lines that an order should have, or none if it shouldn't be listed.
@@ -143,7 +143,12 @@ test "what's left to sell has each stack's own name and species, unless it's sol
     samples.stacks_header + rows,
     samples.orders_header,
   )
-  expect unreserved(season, Replay { outcomes: [], unreserved: [0, 1, 9], journal: [] }) == """
+  expect unreserved(season, Replay {
+    outcomes: [],
+    unreserved: [0, 1, 9],
+    turned_away: Map(),
+    journal: [],
+  }) == """
     Left to sell:
       B: 1 l of alder stacked, or 1 l loose
       C: 9 l of birch stacked, or 13 l loose

@@ -113,7 +113,7 @@ pub spec fn has_nothing_overdue(replay: Replay, season: Season) -> Bool {
 
 // Whether both books have sent out wood on this many days.
 pub spec fn has_sent_out_on(day_count: Int) -> Bool {
-  Ledger.send_due.calls.size == day_count and Legacy.deliver.calls.size == day_count
+  Ledger.send_out.calls.size == day_count and Legacy.deliver.calls.size == day_count
 }
 
 // The day that the module has been brought to. It's "today" in the rules about the module.
