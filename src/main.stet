@@ -24,10 +24,7 @@ fn compare(options: Options) -> Text {
     io.read_text(options.stacks.path()),
     io.read_text(options.orders.path()),
   )
-  played = replay.play(given)
-  journal = if options.journal { "{report.journal(given, played)}\n" } else { "" }
-  lists = report.turned_away(given, played) + report.waiting_list(given, played)
-  "{journal}{report.differences(given, played)}\n{lists}{report.unreserved(given, played)}"
+  report.full_text(given, replay.play(given), options.journal)
 }
 
 fn report_error(exit_code: u8, message: Str) -> u8 {

@@ -8,6 +8,23 @@ import ./season { OrderRow, Season }
 import ./stack { OrderId }
 import ./wood
 
+// The sections in turn, with a blank line between each two. Each ends with a line break of its own.
+pub fn full_text(season: Season, played: Replay, has_journal: Bool) -> Text {
+  var sections = List<Text>()
+  if has_journal { sections.push(journal(season, played)) }
+  sections.push(differences(season, played))
+  if turned_away(season, played) is some(section) { sections.push(section) }
+  if waiting_list(season, played) is some(section) { sections.push(section) }
+  sections.push(unreserved(season, played))
+  sections.join("\n")
+}
+
+// A heading with its lines indented below it, or none if there are no lines.
+fn headed_list(heading: Str, lines: [Text]) -> Text? {
+  if lines.is_empty() { return none }
+  "{heading}:\n{lines.map(line => "  {line}\n").join("")}"
+}
+
 // Each customer's orders that differ, under the key of their name.
 type Listing = Map<Text, List<OrderId>>
 
@@ -60,7 +77,7 @@ spec fn lists_only(customers: Listing, orders: [OrderRow], outcomes: [Outcome], 
 
 // Lists each customer with the orders that differ, in the order that the first of those were
 // placed.
-pub fn differences(season: Season, played: Replay) -> Text {
+fn differences(season: Season, played: Replay) -> Text {
   customers = listing(season.orders, played.outcomes).values()
   count = customers.sum(listed => listed.size)
   var text =
@@ -90,9 +107,9 @@ fn difference(outcome: Outcome) -> Str? {
   }
 }
 
-// The pickups that found wet wood, in the order placed, and a blank line. It's empty if none did.
-pub fn turned_away(season: Season, played: Replay) -> Text {
-  var lines = ""
+// The pickups that found wet wood, in the order placed, if any did.
+fn turned_away(season: Season, played: Replay) -> Text? {
+  var lines = List<Text>()
   for order, row in season.orders {
     books = match played.turned_away.get(order) {
       some(:legacy) => "the old book"
@@ -102,40 +119,40 @@ pub fn turned_away(season: Season, played: Replay) -> Text {
     }
 
     came = row.pickup else panic("only a pickup is turned away")
-    lines.add("  {safe(row.customer)}, {describe_order(row)}: came {came}, too wet in {books}\n")
+    lines.push("{safe(row.customer)}, {describe_order(row)}: came {came}, too wet in {books}")
   }
 
-  if lines.is_empty() { "" } else { "Pickups turned away:\n{lines}\n" }
+  headed_list("Pickups turned away", lines)
 }
 
-// The orders that end the season on the waiting list, and a blank line. It's empty if none do.
-pub fn waiting_list(season: Season, played: Replay) -> Text {
-  var lines = ""
+// The orders that end the season on the waiting list, if any do.
+fn waiting_list(season: Season, played: Replay) -> Text? {
+  var lines = List<Text>()
   for order, outcome in played.outcomes {
     some(:until(last)) = outcome.wait else continue
     row = season.orders[order]
     dates = "ordered {row.placed}, waits until {last}"
-    lines.add("  {safe(row.customer)}, {describe_order(row)}: {dates}\n")
+    lines.push("{safe(row.customer)}, {describe_order(row)}: {dates}")
   }
 
-  if lines.is_empty() { "" } else { "Still on the waiting list:\n{lines}\n" }
+  headed_list("Still on the waiting list", lines)
 }
 
 // The wood that the new book has left to sell, in both measures.
-pub fn unreserved(season: Season, played: Replay) -> Text {
-  var lines = ""
+fn unreserved(season: Season, played: Replay) -> Text {
+  var lines = List<Text>()
   for at, liters in played.unreserved {
     if liters == 0 { continue }
     row = season.stacks[at]
     loose = wood.loose_liters(liters)
-    lines.add("  {safe(row.stack)}: {liters} l of {row.species} stacked, or {loose} l loose\n")
+    lines.push("{safe(row.stack)}: {liters} l of {row.species} stacked, or {loose} l loose")
   }
 
-  if lines.is_empty() { "No wood is left to sell.\n" } else { "Left to sell:\n{lines}" }
+  headed_list("Left to sell", lines) else "No wood is left to sell.\n"
 }
 
 // Tells the season day by day, with both books side by side.
-pub fn journal(season: Season, played: Replay) -> Text {
+fn journal(season: Season, played: Replay) -> Text {
   played.journal.map(((date, event)) => "{date} {describe_event(season, event)}").join("")
 }
 
