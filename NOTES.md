@@ -44,14 +44,14 @@
   promised, and not from when it was placed.
 - A delayed order comes forward again when it can. One that no day suits waits with no date. Its wood
   stays set aside, but an older order may swap that for any other of the same species.
-- When free wood won't do, a delayed order may move a newer one to a stack that's forecast to be dry on
-  the newer one's date.
+- Only when free wood won't do, a delayed order may move a newer one to a stack that's forecast to be dry
+  on the newer one's date.
 - A moved order keeps whatever wasn't taken. What's taken from each of its stacks is replaced by itself,
-  as is what each older order takes, from the oldest suitable stack with free room for that share. So
-  two shares may end up in two stacks, though one has room for both.
-- Only an order's latest date is protected. While its own wood can keep that date, it's never pushed back
-  to help another, even if it's already late and its wood would keep an older order on time. But an
-  older order may take wood that would have brought it back to the date first promised.
+  as is what each older order takes, from the oldest suitable stack with free room for that share. It's
+  split only if there's none. Two shares may end up in two stacks, though one has room for both.
+- Only an order's latest date is protected. That holds even if it's already late and its wood would keep
+  an older order on time. But an older order may take wood that would have brought it back to the date
+  first promised.
 
 ### Cancellations and pickups
 - The old module moves no other reservation after a cancellation. An order that has already left the
