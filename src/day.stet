@@ -8,7 +8,7 @@ import ./outlook { Drying, Outlook }
 import ./progress {
   adds_only_answers, closes_fairly, first_day_to_do, has_built_alike, has_cancelled_before,
   has_covered, has_heeded, has_list_for, has_orders_before, has_same_orders, has_stacks_before,
-  is_forecast, is_ready_for, is_record_of, only_adds_orders, only_cancels,
+  has_told_of_day, is_forecast, is_ready_for, is_record_of, only_adds_orders, only_cancels,
 }
 import ./rules { are_pickups_on, current_of }
 import ./season { Season, StackRow }
@@ -44,7 +44,7 @@ pub fn Yards.play_day(edit self, season: Season, today: Date, weather: Weather) 
   claim if succeeds { is_record_of(@outcomes, @ledger) }
   claim if succeeds { adds_only_answers(old @ledger, @ledger) }
   claim if succeeds { closes_fairly(old @ledger, @ledger, season) }
-  claim if succeeds { has_built_alike(old @ledger, @ledger) }
+  claim if succeeds { has_told_of_day(old @ledger, @ledger, season, today) }
 
   @today = today
   @build_and_cover(season)

@@ -113,6 +113,13 @@ pub fn Ledger.place(edit self, request: Request, wait_until: Date?) {
 
   claim was_answered(old @requests.size, first_day(self, old @requests.size))
 
+  // With this, the replay's proof of when an order is tried needn't look inside.
+  claim before Book.place(book, order, asked) {
+    order == old @requests.size
+      and asked == request
+      and book.outlook.today == old @book.outlook.today
+  }
+
   // A new order never pushes back a date already promised to someone else, or moves their wood.
   claim leaves_others(old @book, @book, old @requests.size)
 
@@ -134,6 +141,13 @@ pub fn Ledger.try_waiting_list(edit self) {
   claim jumps_nobody(self, @requests.size)
   claim is_same_day(old self, self) and @closed == old @closed
   claim every order in 0..@requests.size { is_tried_if_listed(old self, self, order) }
+
+  // Only listed orders are tried, as they were asked for, and on the same day.
+  claim before Book.place(book, order, asked) {
+    (old @waits).get(order) is some(some(:until(_)))
+      and (old @requests).get(order) == asked
+      and book.outlook.today == old @book.outlook.today
+  }
 
   // Promising an order from the list never changes anyone else's date or stacks.
   claim every order, _ in old @book.promises { keeps_order(old @book, @book, order) }

@@ -52,6 +52,12 @@ pub fn Outlook.suits(self, stack: StackId, promise: Promise) -> Bool {
 // The same for any day, whichever is promised. Today is judged by today's moisture, and not by a
 // forecast.
 pub fn Outlook.suits_on(self, stack: StackId, promise: Promise, day: Day) -> Bool {
+  claim result
+    == (stack < @stacks.size
+      and @stacks[stack].species == promise.species
+      and 0 <= day - @today < @stacks[stack].readings.size
+      and @stacks[stack].readings[day - @today] <= promise.limit.units)
+
   drying = @stacks.get(stack) else return false
   reading = drying.readings.get(day - @today) else return false
   drying.species == promise.species and reading <= promise.limit.units

@@ -34,6 +34,14 @@ pub spec fn has_played(ledger: Ledger, season: Season, day_count: Int) -> Bool {
     and has_told_of_stacks(season, season.first.day_number() + day_count)
 }
 
+// The same, of the calls that one day makes.
+pub spec fn has_told_of_day(before: Ledger, after: Ledger, season: Season, today: Date) -> Bool {
+  Legacy.advance.calls.size == 1
+    and has_built_alike(before, after)
+    and has_sent_out_on(1)
+    and has_covered(season.stacks, today)
+}
+
 // Whether the outcomes say where each order stands with the new book and its waiting list.
 pub spec fn is_record_of(outcomes: [Outcome], ledger: Ledger) -> Bool {
   is_report_of(current_of(outcomes), ledger) and wait_of(outcomes) == ledger.waits
