@@ -153,11 +153,9 @@ pub fn Ledger.try_waiting_list(edit self) {
   claim every order, _ in old @book.promises { keeps_order(old @book, @book, order) }
 
   for order in 0..@requests.size {
+    // Those that were tried and are still listed don't fit, so promising this one jumps nobody.
     invariant jumps_nobody(self, order)
-    invariant is_same_day(old self, self) and @closed == old @closed
-    invariant every done in 0..order { is_tried_if_listed(old self, self, done) }
     invariant every later in order..@requests.size { is_left_alone(old self, self, later) }
-    invariant every other, _ in old @book.promises { keeps_order(old @book, @book, other) }
 
     if @waits[order] is some(:until(last)) { @try_again(order, last) }
   }

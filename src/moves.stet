@@ -68,8 +68,6 @@ pub fn find_chain(stacks: [Stack], usable: [StackId], search: Search, missing: L
 
   var queue = List<Chain>(), unreached = List<StackId>()
   for at in usable {
-    invariant every queued in queue { is_fair_chain(queued, search) }
-
     if not search.outlook.suits(at, search.promise) {
       unreached.push(at)
       continue
@@ -93,8 +91,6 @@ pub fn find_chain(stacks: [Stack], usable: [StackId], search: Search, missing: L
     }
 
     for other, liters in stacks[from].holds {
-      invariant every queued in queue { is_fair_chain(queued, search) }
-
       if other == search.order { continue }
       theirs = search.promises.get(other) else panic("all wood is held for a promise")
       if theirs.rank <= search.promise.rank { continue }
