@@ -33,7 +33,7 @@ pub spec fn same_wood(before: [Stack], after: [Stack]) -> Bool {
 pub spec fn harms_no_other(
   before: [Stack],
   after: [Stack],
-  promises: outlook.Promises,
+  promises: Promises,
   outlook: Outlook,
   order: OrderId,
 ) -> Bool {
@@ -52,7 +52,7 @@ pub spec fn harms_no_other(
 pub spec fn moves_only_newer(
   before: [Stack],
   after: [Stack],
-  promises: outlook.Promises,
+  promises: Promises,
   order: OrderId,
   rank: Int,
 ) -> Bool {
@@ -67,7 +67,7 @@ pub spec fn moves_only_newer(
 
 // The stacks that are worth searching for an order of this rank, oldest first. One that's all sold
 // or held for older orders is no help, however dry it gets.
-pub fn usable_stacks(stacks: [Stack], promises: outlook.Promises, rank: Size) -> List<StackId> {
+pub fn usable_stacks(stacks: [Stack], promises: Promises, rank: Size) -> List<StackId> {
   List<StackId>.filled_by(stacks.size, at => at).filter(at => {
     stacks[at].free > 0 or stacks[at].holds.any((order, _) => promises[order].rank >= rank)
   })
@@ -78,7 +78,7 @@ pub fn usable_stacks(stacks: [Stack], promises: outlook.Promises, rank: Size) ->
 pub fn allocate(
   take stacks: List<Stack>,
   usable: [StackId],
-  promises: outlook.Promises,
+  promises: Promises,
   outlook: Outlook,
   order: OrderId,
   promise: Promise,
