@@ -49,9 +49,9 @@
 - A moved order keeps whatever wasn't taken. What's taken from each of its stacks is replaced by itself,
   as is what each older order takes, from the oldest suitable stack with free room for that share. It's
   split only if there's none. Two shares may end up in two stacks, though one has room for both.
-- Only an order's latest date is protected. That holds even if it's already late and its wood would keep
-  an older order on time. But an older order may take wood that would have brought it back to the date
-  first promised.
+- While its own wood can keep it, an order's latest date is protected, even if it's already late and that
+  wood would keep an older order on time. Its first date isn't, so once it's been delayed, an older order
+  may take wood that would have brought it back to that date.
 
 ### Cancellations and pickups
 - The old module moves no other reservation after a cancellation. An order that has already left the

@@ -105,9 +105,10 @@ The three rules of [SPEC.md](SPEC.md) are proved for the new book, whatever mois
    promising one from the waiting list, changes nobody else's date or stacks.
 
 More is proved of the new book. Every order is tried on the day that it's placed, and gets the earliest
-day on which it's wanted and enough free wood is forecast to suit it. If there's no such day, it waits
-on the list for as long as it asked to, holding no wood, and no later order is promised while it could
-be instead. A loose order is rounded up to a whole stacked liter, and loose stock is rounded down.
+day on which it's wanted and enough free wood is forecast to suit it. A try fails only if there's no such
+day. An order with `wait_until` then stays on the list, holding no wood, until it's promised or cancelled
+or that date comes. No order gets its first promise while an earlier one on the list could have one
+instead. A loose order is rounded up to a whole stacked liter, and loose stock is rounded down.
 
 Unless it's cancelled, a promised order always has all of its wood set aside. It goes out whole, only
 once and as the right species, and before its promised date only for a pickup. On its `pickup` date, it
@@ -141,10 +142,10 @@ the search ends. Generated yards are compared with a brute-force answer for that
 which stacks an order gets or is moved to, that an order with no date waits on wood of its own species,
 that the waiting list is tried every day, and that cancelled wood goes to a delayed order first.
 
-The old module's promises, cancellations, deliveries and pickups, and the record of them, are compared
-with a plain model in generated seasons. Its readings and forecasts are compared exactly with a second
-statement of the drying model, and with a few figures worked by hand. That shows when the model changes,
-but not that it's true of real wood.
+That the old module gets every order and cancellation is only tested. Its promises, cancellations,
+deliveries and pickups, and the record of them, are compared with a plain model in generated seasons.
+Its readings and forecasts are compared exactly with a second statement of the drying model, and with a
+few figures worked by hand. That shows when the model changes, but not that it's true of real wood.
 
 A year of 100 stacks and 1,000 orders, oversold and wet, is checked against its own journal. It takes about
 7 s, or about 18 s with twice as many of each. Late orders cost the most, so a yard of one species with
