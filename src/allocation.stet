@@ -2,8 +2,7 @@
 // won't suit that day. It takes what's missing, which may move newer orders to other stacks. Then
 // the wood that those were given a part at a time is gathered into one stack, where there's room.
 //
-// moves.stet finds the moves, and replacement.stet finds what to gather. Only this module changes
-// the stacks.
+// moves.stet finds the moves, and replacement.stet finds what to gather. Neither changes a stack.
 import ./moves { Move, Search, find_chain, is_newer }
 import ./outlook { Outlook, Promise, Promises }
 import ./replacement { Replacement, are_for_newer, find_misplaced, track_replacement }

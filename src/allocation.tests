@@ -1,7 +1,7 @@
 import ./outlook { Drying }
 
 // A yard in which each order has its own day, and its own set of stacks that suit it.
-type Puzzle { stacks: List<Stack>, outlook: Outlook, promises: outlook.Promises = Map() }
+type Puzzle { stacks: List<Stack>, outlook: Outlook, promises: Promises = Map() }
 
 fn Puzzle.new(sizes: [Liters]) -> Puzzle {
   Puzzle {

@@ -242,7 +242,7 @@ data Morning { readings: [[Tenths; 4]; 3], wishes: [Wish; 2] }
 
 // Whether these promises can all be kept, by Hall's theorem. One that was made before `served`
 // keeps what it holds, and a newer one with no day can wait on any stack.
-fn can_keep(book: Book, promises: outlook.Promises, served: OrderId) -> Bool {
+fn can_keep(book: Book, promises: Promises, served: OrderId) -> Bool {
   for set in 0..8 {
     inside = [0, 1, 2].filter(at => (set >> at) % 2 == 1)
     var room = inside.sum(at => book.stacks[at].built - book.stacks[at].sold)
